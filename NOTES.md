@@ -1,0 +1,22 @@
+# Notes
+
+## Open questions about the spec
+- **How many approvals does publishing take?** The spec says "a current approval", so one is
+  enough, even while other invited reviewers have yet to approve.
+- **Can a published pattern be edited?** The spec doesn't say. It can't, so that what's published
+  is always what was approved and checked. Its invitations and approvals are final too.
+- **Are designer and reviewer kinds of account?** Here they're roles on one pattern. Whoever creates
+  it is its designer, and may invite anyone else.
+- **Who sees a published pattern?** Everyone who is signed in.
+
+## Rules that must always hold
+1. Nobody sees my draft but me and the reviewers I've invited.
+2. Only I edit my pattern, invite people to it and publish it. Only an invited reviewer approves it,
+   and never I myself.
+3. My approval counts only for the version that I approved. Any edit clears it.
+4. Nothing is published without an approval of its current version.
+5. Nothing is published with a vertex inside the sheet's edge that fails Maekawa's or Kawasaki's
+   condition, and a refusal names the vertex and the check.
+6. A published pattern never changes.
+7. The reviewers I'm told I'm waiting for are exactly those I've invited who haven't approved the
+   current version.
