@@ -44,6 +44,7 @@ Accounts is tables.Unowned {
   fixed = ["name"]
 }
 
+// The admin's own is left out, since a stored token would outlast a change of ADMIN_TOKEN.
 pub fn accounts_for_admin(admin: Staff<Text>) -> sql.Writable<Accounts, sql.Everyone> {
-  Accounts.whole().for_staff(admin)
+  Accounts.whole().for_staff(admin).where("name <> {admin_name}")
 }

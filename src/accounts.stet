@@ -10,6 +10,7 @@ import ./access
 pub fn add_routes(edit router: http.Router<Text>) {
   // A token is never stored, so a retry can't be sent the same one.
   router.change("POST /accounts", add_account, key: :ignored)
+  router.change("POST /accounts/:name/token", replace_token, key: :ignored)
 }
 
 // Each name has one spelling, so that a designer can't invite a look-alike by mistake.
@@ -31,5 +32,13 @@ fn add_account(admin: Staff<Text>, edit tx: Tx, new: NewAccount) -> http.Respons
     fail error.conflict("that name is taken", code: "name_taken")
   }
 
+  http.json_with_token(201, "token", token)
+}
+
+// The account's last token stops working.
+fn replace_token(admin: Staff<Text>, edit tx: Tx, name: Name) -> http.Response {
+  token = auth.new_token()
+  accounts = access.accounts_for_admin(admin)
+  tx.must_change("update {accounts} set token_hash = {token.hash} where name = {name}")
   http.json_with_token(201, "token", token)
 }

@@ -54,3 +54,15 @@ test "a name belongs to one account, and has one spelling" {
     expect add_account(admin(), "a".repeat(41)).status() == 400
   })
 }
+
+test "a new token ends the last one, and the admin's own can't be replaced" {
+  with_server(() => {
+    ann = member("ann")
+    expect ann.post("/accounts/ann/token", "").status() == 403
+    token = admin().post("/accounts/ann/token", "").text_at("token")
+    expect add_account(ann, "bo").status() == 401
+    expect add_account(with_token("ann", token), "bo").status() == 403
+    expect admin().post("/accounts/nobody/token", "").status() == 404
+    expect admin().post("/accounts/admin/token", "").status() == 404
+  })
+}
