@@ -1,11 +1,18 @@
 // Who is calling, and which rows they may reach. A statement takes each table from one of these
 // functions, so a handler can't forget a check.
 
+import error
+import json { Json }
 import keys
 import sql { Row }
 import server/auth
-import server/http { Staff }
+import server/db { Tx }
+import server/http { SignedIn, Staff }
+import server/row
+import server/row_ids { Id }
 import server/tables
+import server/verbs
+import ./geometry { Sheet }
 
 // ## Signing in
 // A caller's id is their account's name, which never changes and is never reused.
@@ -48,3 +55,78 @@ Accounts is tables.Unowned {
 pub fn accounts_for_admin(admin: Staff<Text>) -> sql.Writable<Accounts, sql.Everyone> {
   Accounts.whole().for_staff(admin).where("name <> {admin_name}")
 }
+
+// ## Patterns
+
+pub type Patterns {}
+
+Patterns is tables.Shared {
+  name = "pattern"
+  fixed = ["id", "designer"]
+}
+
+pub Patterns is row_ids.Table {
+  Key = Int
+  fn column() -> row_ids.Column { Patterns.whole().ids_in("id") }
+}
+
+pub type Status = draft | published
+pub Status is Json
+pub Status is Row
+
+pub data Pattern is Json, Row {
+  id: Id<Patterns>,
+  designer: Text,
+  title: Text,
+  status: Status,
+  version: Int,
+  sheet: Sheet,
+}
+
+pub type Creases {}
+Creases is tables.Shared { name = "crease" }
+
+// This is the one rule about who sees a pattern.
+pub fn visible_patterns(caller: SignedIn<Text>) -> sql.Rows<Patterns> {
+  Patterns.rows().where("designer = {caller.id}").read_only()
+}
+
+// ## Viewers
+// A handler that takes one of these callers runs only if they have that part in the path's pattern.
+
+data InPath { id: Int }
+
+pub check Viewer { pub readonly pattern: Pattern }
+
+pub Viewer is verbs.Caller<Text> {
+  checks = ["sees the pattern"]
+  fn admit(take by: SignedIn<Text>, given: InPath, edit tx: Tx) -> Viewer {
+    Viewer { pattern: find_visible(edit tx, by, given.id) }
+  }
+}
+
+// A draft that the caller can't see gets 404, as if it didn't exist.
+fn find_visible(edit tx: Tx, caller: SignedIn<Text>, id: Int) -> Pattern {
+  error.found(tx.find<Pattern>(visible_patterns(caller), id))
+}
+
+pub fn Viewer.creases(self) -> sql.Rows<Creases> { creases_of(@pattern).read_only() }
+
+fn creases_of(pattern: Pattern) -> sql.Writable<Creases, sql.Everyone> {
+  Creases.rows().restrict_to("pattern_id = {pattern.id}")
+}
+
+// ## Designers
+
+// The right to change a pattern.
+pub check OwnDraft { pub readonly pattern: Pattern }
+
+pub fn add_draft(edit tx: Tx, caller: SignedIn<Text>, title: Str, sheet: Sheet) -> OwnDraft {
+  pattern = row.required(tx.execute_one<Pattern>("""
+    insert into {Patterns.rows()} (designer, title, width, height)
+    values ({caller.id}, {title}, {sheet.width}, {sheet.height}) returning *
+    """))
+  OwnDraft { pattern }
+}
+
+pub fn OwnDraft.creases(self) -> sql.Writable<Creases, sql.Everyone> { creases_of(@pattern) }

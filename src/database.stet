@@ -18,5 +18,28 @@ pub Migrations is db.Schema {
         insert into account (name) values ('admin')
         """,
     ),
+    db.step(
+      "create_pattern",
+      """
+        create table pattern (
+          id bigserial primary key,
+          designer text not null references account,
+          title text not null,
+          status text not null default 'draft' check (status in ('draft', 'published')),
+          version bigint not null default 1,
+          width integer not null check (width between 1 and 1000000),
+          height integer not null check (height between 1 and 1000000));
+        create index pattern_by_designer on pattern (designer, id);
+        create table crease (
+          pattern_id bigint not null references pattern,
+          position integer not null,
+          from_x integer not null check (from_x between 0 and 1000000),
+          from_y integer not null check (from_y between 0 and 1000000),
+          to_x integer not null check (to_x between 0 and 1000000),
+          to_y integer not null check (to_y between 0 and 1000000),
+          fold text not null check (fold in ('mountain', 'valley')),
+          primary key (pattern_id, position))
+        """,
+    ),
   ]
 }

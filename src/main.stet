@@ -12,9 +12,11 @@ import server/http
 import ./access { Rank }
 import ./accounts
 import ./database
+import ./patterns
 
 fn add_routes(edit router: http.Router<Text>) {
   accounts.add_routes(edit router)
+  patterns.add_routes(edit router)
   router.health("/healthz", () => true)
 }
 

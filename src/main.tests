@@ -1,9 +1,12 @@
 // These tests run the real server beside an empty database, on a simulated network and clock.
 import json
 import keys { FakeKeys }
+import server/access_test { Customer }
 import server/db { Schema }
-import server/scenarios { Reply, TestClient, anonymous, as_user }
+import server/scenarios { Reply, TestClient, anonymous, as_user, kill, start }
 import server/test_db
+import ./drawings { line, square }
+import ./geometry { Crease }
 
 with scenarios
 
@@ -65,4 +68,119 @@ test "a new token ends the last one, and the admin's own can't be replaced" {
     expect admin().post("/accounts/nobody/token", "").status() == 404
     expect admin().post("/accounts/admin/token", "").status() == 404
   })
+}
+
+// ## Patterns
+
+// The waterbomb base: three creases that cross in the middle, where both checks pass.
+const waterbomb: List<Crease> = [
+  line(:valley, 0, 0, 100, 100),
+  line(:valley, 100, 0, 0, 100),
+  line(:mountain, 0, 50, 100, 50),
+]
+
+fn design(title: Str, creases: [Crease] = waterbomb) -> Text {
+  json.object().put("title", title).put("sheet", square(100)).put("creases", creases).finish()
+}
+
+// Returns the new draft's path.
+fn add_draft(designer: TestClient, title: Str = "Base", creases: [Crease] = waterbomb) -> Text {
+  "/patterns/{designer.post("/patterns", design(title, creases)).int_at("id")}"
+}
+
+fn titles(page: Reply) -> List<Text> {
+  List.filled_by(page.int_at("items.size"), i => page.text_at("items.{i}.title"))
+}
+
+test "a draft reads back as it was sent, even after a restart" {
+  with_server(() => {
+    ann = member("ann")
+    creases = `[{"from":{"x":0,"y":1},"to":{"x":30,"y":20},"fold":"valley"}]`
+    added = ann.post(
+      "/patterns",
+      `{"title":"Kite","sheet":{"width":30,"height":20},"creases":` + creases + "}",
+    )
+    summary = `{"id":1,"designer":"ann","title":"Kite","status":"draft","version":1,"sheet":{"width":30,"height":20}`
+    expect added.status() == 201 and added.body == summary + "}"
+    kill()
+    start([])
+    expect ann.get("/patterns/1").body == summary + `,"creases":` + creases + "}"
+  })
+}
+
+test "a draft is hidden from other members and from the admin" {
+  with_server(() => {
+    path = add_draft(member("ann"))
+    for other in [member("bo"), admin()] {
+      expect other.get(path).status() == 404
+      expect other.get(path).body == other.get("/patterns/999").body
+      expect titles(other.get("/patterns")) == []
+    }
+
+    expect anonymous().get(path).status() == 401
+  })
+}
+
+test "patterns are listed a page at a time" {
+  with_server(() => {
+    ann = member("ann")
+    for title in ["Crane", "Frog", "Boat"] { _ = add_draft(ann, title) }
+    first = ann.get("/patterns?limit=2")
+    expect titles(first) == ["Crane", "Frog"]
+    expect titles(ann.get("/patterns?after={first.text_at("next")}")) == ["Boat"]
+  })
+}
+
+test "a design that can't be drawn is refused, and the reply names the crease" {
+  with_server(() => {
+    ann = member("ann")
+    for (crease, code, message) in [
+      (line(:valley, 0, 0, 101, 5), "off_sheet", "creases[3] leaves the sheet"),
+      (line(:valley, 5, 5, 5, 5), "no_length", "creases[3] ends where it starts"),
+      (line(:valley, 5, 50, 9, 50), "overlap", "creases[2] and creases[3] overlap"),
+    ] {
+      refusal = ann.post("/patterns", design("Base", waterbomb + [crease]))
+      expect refusal.status() == 400
+      expect refusal.text_at("code") == code and refusal.text_at("error") == message
+    }
+
+    for (good, bad) in [
+      ("valley", "flat"),
+      (":50", ":-1"),
+      (":50", ":0.5"),
+      ("Base", " "),
+      ("Base", `\u0000`),
+    ] {
+      expect ann.post("/patterns", design("Base").replace(good, bad)).status() == 400
+    }
+
+    expect titles(ann.get("/patterns")) == []
+  })
+}
+
+// This runs many times, and loses a different reply inside `simulate` each time.
+test "a retry doesn't add a draft twice, even if a reply is lost" {
+  with_server(() => {
+    ann = member("ann").with_header("idempotency-key", "k")
+    _ = simulate(only: [:lost_reply], () => ann.post("/patterns", design("Base")))
+    expect ann.post("/patterns", design("Base")).status() == 201
+    expect titles(ann.get("/patterns")) == ["Base"]
+  })
+}
+
+// ## Every route
+
+fn set_up_studio(name: Str) -> Customer {
+  designer = member(name)
+  for title in ["{name}'s crane", "{name}'s frog"] { _ = add_draft(designer, title) }
+  _ = designer.get("/patterns?after={designer.get("/patterns?limit=1").text_at("next")}")
+  Customer { people: [designer] }
+}
+
+// This finds each route by itself, and fails if one studio can see or change another's drafts.
+test "each route keeps studios apart" {
+  set_time_limit(5m)
+  access_test.run(with_server, set_up_studio, [
+    :untested("/accounts/*"),  // Only the admin can call these.
+  ])
 }

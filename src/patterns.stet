@@ -1,0 +1,99 @@
+// The routes that save and show patterns.
+import error
+import format
+import json { Json }
+import sql { Row }
+import server/db { Page, Tx }
+import server/http { Created, SignedIn }
+import server/owned
+import server/verbs { Verbs }
+import ./access { OwnDraft, Pattern, Viewer }
+import ./geometry { Coordinate, Crease, Fold, Point, Sheet }
+
+pub fn add_routes(edit router: http.Router<Text>) {
+  router.read("GET /patterns", list_patterns)
+  router.query("GET /patterns/:id", show_pattern)
+
+  // There's room for the most creases, even in indented JSON.
+  router.with(http.Options { max_body: 2_000_000, cpu: 1s }, group => {
+    group.change("POST /patterns", add_pattern)
+  })
+}
+
+// ## Reading
+
+// Reads a list's `after` and `limit` from the query string.
+pub type Paging = owned.Wanted<100>
+
+fn list_patterns(caller: SignedIn<Text>, paging: Paging) -> Page<Pattern> {
+  db.page<Pattern>(access.visible_patterns(caller), "id", paging.page())
+}
+
+data Detail is Json { pattern: format.Flat<Pattern>, creases: List<Crease> }
+
+fn show_pattern(viewer: Viewer, edit tx: Tx) -> Detail {
+  Detail { pattern: format.Flat(viewer.pattern), creases: load_creases(edit tx, viewer.creases()) }
+}
+
+// ## Saving
+
+const max_creases = 5_000
+
+type Title = Text
+  where not it.is_blank() and it.char_count() <= 200, "must have 1 to 200 characters"
+
+type CreaseList = List<Crease> where it.size <= max_creases
+data Design is Json { title: Title, sheet: Sheet, creases: CreaseList }
+
+fn add_pattern(caller: SignedIn<Text>, edit tx: Tx, design: Design) -> Created<Pattern> {
+  refuse_flaws(design)
+  draft = access.add_draft(edit tx, caller, design.title, design.sheet)
+  insert_creases(edit tx, draft, design.creases)
+  Created(draft.pattern)
+}
+
+fn refuse_flaws(design: Design) {
+  flaw = geometry.first_flaw(design.sheet, design.creases) else return
+  fail match flaw {
+    :off_sheet(at) => error.bad_request("creases[{at}] leaves the sheet", code: "off_sheet")
+    :no_length(at) => error.bad_request("creases[{at}] ends where it starts", code: "no_length")
+    :overlap(a, b) => error.bad_request("creases[{a}] and creases[{b}] overlap", code: "overlap")
+  }
+}
+
+// ## Creases as rows
+
+data CreaseRow is Row {
+  pattern_id: Int,
+  position: Int,
+  from_x: Coordinate,
+  from_y: Coordinate,
+  to_x: Coordinate,
+  to_y: Coordinate,
+  fold: Fold,
+}
+
+fn load_creases(edit tx: Tx, rows: sql.Rows<access.Creases>) -> List<Crease> {
+  tx.all<CreaseRow>("select * from {rows} order by position").map(row => Crease {
+    from: Point { x: row.from_x, y: row.from_y },
+    to: Point { x: row.to_x, y: row.to_y },
+    fold: row.fold,
+  })
+}
+
+fn insert_creases(edit tx: Tx, draft: OwnDraft, creases: [Crease]) {
+  rows = List.filled_by(creases.size, position => {
+    Crease { from, to, fold } = creases[position]
+    CreaseRow {
+      pattern_id: draft.pattern.id.value,
+      position,
+      from_x: from.x,
+      from_y: from.y,
+      to_x: to.x,
+      to_y: to.y,
+      fold,
+    }
+  })
+
+  _ = tx.insert_all(draft.creases(), rows)
+}
