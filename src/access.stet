@@ -118,8 +118,23 @@ fn creases_of(pattern: Pattern) -> sql.Writable<Creases, sql.Everyone> {
 
 // ## Designers
 
+pub check Designer { pattern: Pattern }
+
+pub Designer is verbs.Caller<Text> {
+  checks = ["sees the pattern", "designer"]
+  fn admit(take by: SignedIn<Text>, given: InPath, edit tx: Tx) -> Designer {
+    claim if succeeds { result.pattern.designer == old by.id }
+
+    pattern = find_visible(edit tx, by, given.id)
+    if pattern.designer != by.id { fail error.forbidden("only the designer may do that") }
+    Designer { pattern }
+  }
+}
+
 // The right to change a pattern.
 pub check OwnDraft { pub readonly pattern: Pattern }
+
+pub fn Designer.draft(self) -> OwnDraft { OwnDraft { pattern: @pattern } }
 
 pub fn add_draft(edit tx: Tx, caller: SignedIn<Text>, title: Str, sheet: Sheet) -> OwnDraft {
   pattern = row.required(tx.execute_one<Pattern>("""
@@ -127,6 +142,10 @@ pub fn add_draft(edit tx: Tx, caller: SignedIn<Text>, title: Str, sheet: Sheet) 
     values ({caller.id}, {title}, {sheet.width}, {sheet.height}) returning *
     """))
   OwnDraft { pattern }
+}
+
+pub fn OwnDraft.row(self) -> sql.Writable<Patterns, sql.Everyone> {
+  Patterns.rows().restrict_to("id = {@pattern.id}")
 }
 
 pub fn OwnDraft.creases(self) -> sql.Writable<Creases, sql.Everyone> { creases_of(@pattern) }

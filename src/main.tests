@@ -168,6 +168,35 @@ test "a retry doesn't add a draft twice, even if a reply is lost" {
   })
 }
 
+// ## Edits
+
+test "an edit replaces the design of that draft alone, and makes a new version" {
+  with_server(() => {
+    ann = member("ann")
+    (path, other) = (add_draft(ann), add_draft(ann, "Other"))
+    before = ann.get(other).body
+    creases = [line(:mountain, 7, 0, 7, 9)]
+    book = design("Book", creases).replace(`"width":100`, `"width":14`)
+    expect ann.put(path, book).int_at("version") == 2
+
+    shown = ann.get(path)
+    expect shown.text_at("title") == "Book" and shown.json_at("creases") == json.encode(creases)
+    expect shown.json_at("sheet") == `{"width":14,"height":100}`
+    expect ann.get(other).body == before
+  })
+}
+
+test "an edit that's refused changes nothing" {
+  with_server(() => {
+    ann = member("ann")
+    path = add_draft(ann)
+    before = ann.get(path).body
+    expect ann.put(path, design("Doubled", waterbomb + waterbomb)).text_at("code") == "overlap"
+    expect member("bo").put(path, design("Mine")).status() == 404
+    expect ann.get(path).body == before
+  })
+}
+
 // ## Every route
 
 fn set_up_studio(name: Str) -> Customer {

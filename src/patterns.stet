@@ -6,8 +6,9 @@ import sql { Row }
 import server/db { Page, Tx }
 import server/http { Created, SignedIn }
 import server/owned
+import server/row
 import server/verbs { Verbs }
-import ./access { OwnDraft, Pattern, Viewer }
+import ./access { Designer, OwnDraft, Pattern, Viewer }
 import ./geometry { Coordinate, Crease, Fold, Point, Sheet }
 
 pub fn add_routes(edit router: http.Router<Text>) {
@@ -17,6 +18,7 @@ pub fn add_routes(edit router: http.Router<Text>) {
   // There's room for the most creases, even in indented JSON.
   router.with(http.Options { max_body: 2_000_000, cpu: 1s }, group => {
     group.change("POST /patterns", add_pattern)
+    group.change("PUT /patterns/:id", edit_pattern)
   })
 }
 
@@ -52,6 +54,21 @@ fn add_pattern(caller: SignedIn<Text>, edit tx: Tx, design: Design) -> Created<P
   Created(draft.pattern)
 }
 
+// Replaces the whole design. That makes a new version, even if nothing differs.
+fn edit_pattern(designer: Designer, edit tx: Tx, design: Design) -> Pattern {
+  draft = designer.draft()
+  refuse_flaws(design)
+  edited = row.required(tx.execute_one<Pattern>("""
+    update {draft.row()}
+    set version = version + 1, title = {design.title},
+      width = {design.sheet.width}, height = {design.sheet.height}
+    where id = {draft.pattern.id} returning *
+    """))
+  tx.execute("delete from {draft.creases()} where pattern_id = {draft.pattern.id}")
+  insert_creases(edit tx, draft, design.creases)
+  edited
+}
+
 fn refuse_flaws(design: Design) {
   flaw = geometry.first_flaw(design.sheet, design.creases) else return
   fail match flaw {
@@ -74,10 +91,10 @@ data CreaseRow is Row {
 }
 
 fn load_creases(edit tx: Tx, rows: sql.Rows<access.Creases>) -> List<Crease> {
-  tx.all<CreaseRow>("select * from {rows} order by position").map(row => Crease {
-    from: Point { x: row.from_x, y: row.from_y },
-    to: Point { x: row.to_x, y: row.to_y },
-    fold: row.fold,
+  tx.all<CreaseRow>("select * from {rows} order by position").map(saved => Crease {
+    from: Point { x: saved.from_x, y: saved.from_y },
+    to: Point { x: saved.to_x, y: saved.to_y },
+    fold: saved.fold,
   })
 }
 
