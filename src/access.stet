@@ -51,6 +51,10 @@ Accounts is tables.Unowned {
   fixed = ["name"]
 }
 
+pub fn has_account(edit tx: Tx, name: Str) -> Bool {
+  tx.one<Account>("select name from {Accounts.readable()} where name = {name}") is not none
+}
+
 // The admin's own is left out, since a stored token would outlast a change of ADMIN_TOKEN.
 pub fn accounts_for_admin(admin: Staff<Text>) -> sql.Writable<Accounts, sql.Everyone> {
   Accounts.whole().for_staff(admin).where("name <> {admin_name}")
@@ -86,9 +90,17 @@ pub data Pattern is Json, Row {
 pub type Creases {}
 Creases is tables.Shared { name = "crease" }
 
+pub type Invitations {}
+Invitations is tables.Shared { name = "invitation" }
+
 // This is the one rule about who sees a pattern.
 pub fn visible_patterns(caller: SignedIn<Text>) -> sql.Rows<Patterns> {
-  Patterns.rows().where("designer = {caller.id}").read_only()
+  Patterns.rows()
+    .where_any([
+      "designer = {caller.id}",
+      "id in (select pattern_id from {Invitations.rows()} where reviewer = {caller.id})",
+    ])
+    .read_only()
 }
 
 // ## Viewers
@@ -96,12 +108,12 @@ pub fn visible_patterns(caller: SignedIn<Text>) -> sql.Rows<Patterns> {
 
 data InPath { id: Int }
 
-pub check Viewer { pub readonly pattern: Pattern }
+pub check Viewer { name: Text, pub readonly pattern: Pattern }
 
 pub Viewer is verbs.Caller<Text> {
   checks = ["sees the pattern"]
   fn admit(take by: SignedIn<Text>, given: InPath, edit tx: Tx) -> Viewer {
-    Viewer { pattern: find_visible(edit tx, by, given.id) }
+    Viewer { name: by.id, pattern: find_visible(edit tx, by, given.id) }
   }
 }
 
@@ -111,6 +123,16 @@ fn find_visible(edit tx: Tx, caller: SignedIn<Text>, id: Int) -> Pattern {
 }
 
 pub fn Viewer.creases(self) -> sql.Rows<Creases> { creases_of(@pattern).read_only() }
+
+// The designer sees who is invited. Anyone else sees only their own invitation.
+pub fn Viewer.invitations(self) -> sql.Rows<Invitations> {
+  all = invitations_to(@pattern).read_only()
+  if @name == @pattern.designer { all } else { all.where("reviewer = {@name}") }
+}
+
+fn invitations_to(pattern: Pattern) -> sql.Writable<Invitations, sql.Everyone> {
+  Invitations.rows().restrict_to("pattern_id = {pattern.id}")
+}
 
 fn creases_of(pattern: Pattern) -> sql.Writable<Creases, sql.Everyone> {
   Creases.rows().restrict_to("pattern_id = {pattern.id}")
@@ -149,3 +171,7 @@ pub fn OwnDraft.row(self) -> sql.Writable<Patterns, sql.Everyone> {
 }
 
 pub fn OwnDraft.creases(self) -> sql.Writable<Creases, sql.Everyone> { creases_of(@pattern) }
+
+pub fn OwnDraft.invitations(self) -> sql.Writable<Invitations, sql.Everyone> {
+  invitations_to(@pattern)
+}

@@ -1,5 +1,6 @@
 // The tables, and the rules that the database keeps whichever route writes to it.
 import server/db
+import server/db_rules
 import server/idempotency_sql
 
 pub type Migrations {}
@@ -40,6 +41,21 @@ pub Migrations is db.Schema {
           fold text not null check (fold in ('mountain', 'valley')),
           primary key (pattern_id, position))
         """,
+    ),
+    db.step(
+      "create_invitation",
+      """
+        create table invitation (
+          pattern_id bigint not null references pattern,
+          reviewer text not null references account,
+          primary key (pattern_id, reviewer));
+        create index invitation_by_reviewer on invitation (reviewer, pattern_id)
+        """,
+    ),
+    db_rules.always(
+      "designer_is_not_a_reviewer",
+      "invitation",
+      "reviewer <> (select designer from pattern where id = invitation.pattern_id)",
     ),
   ]
 }

@@ -13,10 +13,12 @@ import ./access { Rank }
 import ./accounts
 import ./database
 import ./patterns
+import ./reviews
 
 fn add_routes(edit router: http.Router<Text>) {
   accounts.add_routes(edit router)
   patterns.add_routes(edit router)
+  reviews.add_routes(edit router)
   router.health("/healthz", () => true)
 }
 

@@ -197,19 +197,82 @@ test "an edit that's refused changes nothing" {
   })
 }
 
+// ## Invitations
+
+fn invite(designer: TestClient, path: Str, reviewer: Str) -> Reply {
+  designer.post("{path}/invitations", json.object().put("reviewer", reviewer).finish())
+}
+
+// Adds an account, and invites it.
+fn invited(designer: TestClient, path: Str, name: Str) -> TestClient {
+  reviewer = member(name)
+  expect invite(designer, path, name).status() == 204
+  reviewer
+}
+
+test "a reviewer sees just the draft that they're invited to, until that's withdrawn" {
+  with_server(() => {
+    ann = member("ann")
+    (path, other) = (add_draft(ann, "Crane"), add_draft(ann, "Secret"))
+    (bo, cy) = (invited(ann, path, "bo"), invited(ann, path, "cy"))
+    expect bo.get(path).body == ann.get(path).body and titles(bo.get("/patterns")) == ["Crane"]
+    expect bo.get(other).status() == 404
+
+    expect ann.delete("{other}/invitations/bo").status() == 404
+    expect ann.delete("{path}/invitations/bo").status() == 204
+    expect bo.get(path).status() == 404 and titles(bo.get("/patterns")) == []
+    expect cy.get(path).status() == 200
+  })
+}
+
+test "a reviewer can't edit, invite, withdraw an invitation or see who else is invited" {
+  with_server(() => {
+    ann = member("ann")
+    path = add_draft(ann)
+    (bo, _) = (invited(ann, path, "bo"), invited(ann, path, "cy"))
+    expect bo.put(path, design("Mine")).status() == 403
+    expect invite(bo, path, "admin").status() == 403
+    expect bo.delete("{path}/invitations/cy").status() == 403
+    expect bo.get("{path}/invitations").json_at("items") == `[{"reviewer":"bo"}]`
+    expect ann.get("{path}/invitations").json_at("items") == `[{"reviewer":"bo"},{"reviewer":"cy"}]`
+  })
+}
+
+test "a designer can invite any other account, and inviting it again changes nothing" {
+  with_server(() => {
+    ann = member("ann")
+    path = add_draft(ann)
+    _ = invited(ann, path, "bo")
+    expect invite(ann, path, "bo").status() == 204
+    expect invite(ann, path, "ann").text_at("code") == "own_pattern"
+    expect invite(ann, path, "nobody").text_at("code") == "no_such_account"
+    expect ann.get("{path}/invitations").int_at("items.size") == 1
+  })
+}
+
 // ## Every route
 
 fn set_up_studio(name: Str) -> Customer {
   designer = member(name)
-  for title in ["{name}'s crane", "{name}'s frog"] { _ = add_draft(designer, title) }
-  _ = designer.get("/patterns?after={designer.get("/patterns?limit=1").text_at("next")}")
-  Customer { people: [designer] }
+  (crane, _) = (add_draft(designer, "{name}'s crane"), add_draft(designer, "{name}'s frog"))
+  _ = designer.put(crane, design("{name}'s crane"))
+  reviewer = invited(designer, crane, "{name}-reviewer")
+  leaver = invited(designer, crane, "{name}-leaver")
+  for list in ["/patterns", "{crane}/invitations"] {
+    _ = designer.get("{list}?after={designer.get("{list}?limit=1").text_at("next")}")
+  }
+
+  Customer {
+    people: [designer, reviewer],
+    leavers: [(leaver, designer.new_request("DELETE", "{crane}/invitations/{name}-leaver", ""))],
+  }
 }
 
 // This finds each route by itself, and fails if one studio can see or change another's drafts.
 test "each route keeps studios apart" {
   set_time_limit(5m)
   access_test.run(with_server, set_up_studio, [
-    :untested("/accounts/*"),  // Only the admin can call these.
+    :shared_input("POST /patterns/:id/invitations", "reviewer"),  // Anyone may be invited.
+    :untested("/accounts/*"),                                     // Only the admin can call these.
   ])
 }

@@ -1,0 +1,46 @@
+// The routes for invitations.
+import error
+import json { Json }
+import sql { Row }
+import server/db { Page, Tx }
+import server/http
+import server/verbs { Verbs }
+import ./access { Designer, Viewer }
+import ./accounts { Name }
+import ./patterns { Paging }
+
+pub fn add_routes(edit router: http.Router<Text>) {
+  router.query("GET /patterns/:id/invitations", list_invitations)
+  router.change("POST /patterns/:id/invitations", invite)
+  router.change("DELETE /patterns/:id/invitations/:reviewer", withdraw_invitation)
+}
+
+// ## Invitations
+
+data Invitation is Json, Row { reviewer: Text }
+
+fn list_invitations(viewer: Viewer, edit tx: Tx, paging: Paging) -> Page<Invitation> {
+  tx.page<Invitation>(viewer.invitations(), "reviewer", paging.page())
+}
+
+data NewInvitation is Json { reviewer: Name }
+
+fn invite(designer: Designer, edit tx: Tx, new: NewInvitation) {
+  draft = designer.draft()
+  if new.reviewer == draft.pattern.designer {
+    fail error.new(422, "a designer can't review their own pattern", code: "own_pattern")
+  }
+
+  if not access.has_account(edit tx, new.reviewer) {
+    fail error.new(422, "no account has that name", code: "no_such_account")
+  }
+
+  tx.execute("""
+    insert into {draft.invitations()} (pattern_id, reviewer)
+    values ({draft.pattern.id}, {new.reviewer}) on conflict (pattern_id, reviewer) do nothing
+    """)
+}
+
+fn withdraw_invitation(designer: Designer, edit tx: Tx, reviewer: Name) {
+  tx.must_change("delete from {designer.draft().invitations()} where reviewer = {reviewer}")
+}
