@@ -93,6 +93,9 @@ Creases is tables.Shared { name = "crease" }
 pub type Invitations {}
 Invitations is tables.Shared { name = "invitation" }
 
+pub type Approvals {}
+Approvals is tables.Shared { name = "approval" }
+
 // This is the one rule about who sees a pattern.
 pub fn visible_patterns(caller: SignedIn<Text>) -> sql.Rows<Patterns> {
   Patterns.rows()
@@ -124,14 +127,16 @@ fn find_visible(edit tx: Tx, caller: SignedIn<Text>, id: Int) -> Pattern {
 
 pub fn Viewer.creases(self) -> sql.Rows<Creases> { creases_of(@pattern).read_only() }
 
-// The designer sees who is invited. Anyone else sees only their own invitation.
-pub fn Viewer.invitations(self) -> sql.Rows<Invitations> {
-  all = invitations_to(@pattern).read_only()
-  if @name == @pattern.designer { all } else { all.where("reviewer = {@name}") }
-}
+pub data Review is Json, Row { reviewer: Text, has_approved: Bool }
 
-fn invitations_to(pattern: Pattern) -> sql.Writable<Invitations, sql.Everyone> {
-  Invitations.rows().restrict_to("pattern_id = {pattern.id}")
+// The designer sees who is invited. Anyone else sees only their own invitation.
+pub fn Viewer.reviews(self) -> sql.Rows<Review> {
+  all: sql.Rows<Review> = """
+    select reviewer, approval.version is not null as has_approved
+    from {Invitations.rows()} left join {Approvals.rows()} using (pattern_id, reviewer)
+    where pattern_id = {@pattern.id}
+    """
+  if @name == @pattern.designer { all } else { all.where("reviewer = {@name}") }
 }
 
 fn creases_of(pattern: Pattern) -> sql.Writable<Creases, sql.Everyone> {
@@ -173,5 +178,30 @@ pub fn OwnDraft.row(self) -> sql.Writable<Patterns, sql.Everyone> {
 pub fn OwnDraft.creases(self) -> sql.Writable<Creases, sql.Everyone> { creases_of(@pattern) }
 
 pub fn OwnDraft.invitations(self) -> sql.Writable<Invitations, sql.Everyone> {
-  invitations_to(@pattern)
+  Invitations.rows().restrict_to("pattern_id = {@pattern.id}")
+}
+
+// A designer may clear approvals, but never add one.
+pub fn OwnDraft.clear_approvals(self, edit tx: Tx) {
+  tx.execute("delete from {Approvals.rows()} where pattern_id = {@pattern.id}")
+}
+
+// ## Reviewers
+
+pub check Reviewer { pub readonly name: Text, pub readonly pattern: Pattern }
+
+pub Reviewer is verbs.Caller<Text> {
+  checks = ["sees the pattern", "invited"]
+  fn admit(take by: SignedIn<Text>, given: InPath, edit tx: Tx) -> Reviewer {
+    pattern = find_visible(edit tx, by, given.id)
+    invitation = tx.one<Text>("""
+      select reviewer from {Invitations.rows()} where pattern_id = {pattern.id} and reviewer = {by.id}
+      """)
+    if invitation is none { fail error.forbidden("only an invited reviewer may do that") }
+    Reviewer { name: by.id, pattern }
+  }
+}
+
+pub fn Reviewer.own_approval(self) -> sql.Writable<Approvals, sql.Everyone> {
+  Approvals.rows().restrict_to("pattern_id = {@pattern.id} and reviewer = {@name}")
 }

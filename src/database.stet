@@ -57,5 +57,40 @@ pub Migrations is db.Schema {
       "invitation",
       "reviewer <> (select designer from pattern where id = invitation.pattern_id)",
     ),
+
+    // By its keys, an approval is an invited reviewer's, and is of the current version. So a new
+    // version can't be saved until the approvals have been cleared.
+    db.step(
+      "create_approval",
+      """
+        alter table pattern add unique (id, version);
+        create table approval (
+          pattern_id bigint not null,
+          reviewer text not null,
+          version bigint not null,
+          primary key (pattern_id, reviewer),
+          foreign key (pattern_id, reviewer) references invitation on delete cascade,
+          foreign key (pattern_id, version) references pattern (id, version))
+        """,
+    ),
+    db_rules.on_update(
+      "edit_makes_a_version",
+      "pattern",
+      """
+        new.version > old.version or (new.version, new.title, new.width, new.height)
+          = (old.version, old.title, old.width, old.height)
+        """,
+    ),
+    db_rules.on_insert(
+      "approved_creases_gain_none",
+      "crease",
+      "not exists (select 1 from approval where pattern_id = new.pattern_id)",
+    ),
+    db_rules.on_delete(
+      "approved_creases_lose_none",
+      "crease",
+      "not exists (select 1 from approval where pattern_id = old.pattern_id)",
+    ),
+    db_rules.on_update("creases_are_only_replaced", "crease", "false"),
   ]
 }

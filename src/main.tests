@@ -1,8 +1,10 @@
 // These tests run the real server beside an empty database, on a simulated network and clock.
 import json
 import keys { FakeKeys }
+import sql
+import tasks
 import server/access_test { Customer }
-import server/db { Schema }
+import server/db { Db, Schema }
 import server/scenarios { Reply, TestClient, anonymous, as_user, kill, start }
 import server/test_db
 import ./drawings { line, square }
@@ -210,6 +212,12 @@ fn invited(designer: TestClient, path: Str, name: Str) -> TestClient {
   reviewer
 }
 
+// Each invited reviewer, and whether they've approved.
+fn reviews(client: TestClient, path: Str) -> List<(Text, Bool)> {
+  items = json.decode<List<access.Review>>(client.get("{path}/invitations").json_at("items"))
+  items.map(review => (review.reviewer, review.has_approved))
+}
+
 test "a reviewer sees just the draft that they're invited to, until that's withdrawn" {
   with_server(() => {
     ann = member("ann")
@@ -233,8 +241,8 @@ test "a reviewer can't edit, invite, withdraw an invitation or see who else is i
     expect bo.put(path, design("Mine")).status() == 403
     expect invite(bo, path, "admin").status() == 403
     expect bo.delete("{path}/invitations/cy").status() == 403
-    expect bo.get("{path}/invitations").json_at("items") == `[{"reviewer":"bo"}]`
-    expect ann.get("{path}/invitations").json_at("items") == `[{"reviewer":"bo"},{"reviewer":"cy"}]`
+    expect reviews(bo, path) == [("bo", false)]
+    expect reviews(ann, path) == [("bo", false), ("cy", false)]
   })
 }
 
@@ -250,6 +258,110 @@ test "a designer can invite any other account, and inviting it again changes not
   })
 }
 
+// ## Approvals
+
+fn approve(reviewer: TestClient, path: Str, version: Int = 1) -> Reply {
+  reviewer.post("{path}/approvals", json.object().put("version", version).finish())
+}
+
+test "only an invited reviewer approves, and only the current version" {
+  with_server(() => {
+    ann = member("ann")
+    path = add_draft(ann)
+    bo = invited(ann, path, "bo")
+    expect approve(ann, path).status() == 403 and approve(member("cy"), path).status() == 404
+
+    _ = ann.put(path, design("Changed while Bo was reading"))
+    for version in [1, 3] {
+      expect approve(bo, path, version).text_at("code") == "not_current"
+    }
+
+    expect reviews(ann, path) == [("bo", false)]
+
+    for _ in 0..2 { expect approve(bo, path, 2).status() == 204 }
+    expect reviews(ann, path) == [("bo", true)]
+  })
+}
+
+test "any edit clears all of that draft's approvals, and no others" {
+  with_server(() => {
+    ann = member("ann")
+    (path, other) = (add_draft(ann), add_draft(ann))
+    (bo, cy) = (invited(ann, path, "bo"), invited(ann, path, "cy"))
+    _ = invite(ann, other, "bo")
+    _ = approve(bo, other)
+    for at, edited in [design("Base"), design("Renamed"), design("Renamed", [])] {
+      for reviewer in [bo, cy] { _ = approve(reviewer, path, at + 1) }
+      expect ann.put(path, design("Doubled", waterbomb + waterbomb)).status() == 400
+      expect reviews(ann, path) == [("bo", true), ("cy", true)]
+      expect ann.put(path, edited).status() == 200
+      expect reviews(ann, path) == [("bo", false), ("cy", false)]
+    }
+
+    expect reviews(ann, other) == [("bo", true)]
+  })
+}
+
+test "an approval ends with its invitation, and doesn't come back with a new one" {
+  with_server(() => {
+    ann = member("ann")
+    path = add_draft(ann)
+    _ = approve(invited(ann, path, "bo"), path)
+    _ = ann.delete("{path}/invitations/bo")
+    _ = invite(ann, path, "bo")
+    expect reviews(ann, path) == [("bo", false)]
+  })
+}
+
+test "an approval that races an edit never counts for the new version" {
+  with_server(() => {
+    ann = member("ann")
+    path = add_draft(ann)
+    bo = invited(ann, path, "bo")
+    statuses = simulate(only: [], () => tasks.map_index(2, i => {
+      if i == 0 { ann.put(path, design("Edited")).status() } else { approve(bo, path).status() }
+    }))
+
+    expect statuses == [200, 204] or statuses == [200, 409]
+    expect reviews(ann, path) == [("bo", false)]
+  })
+}
+
+// ## The database's own rules
+
+// Sends a statement straight to the database, as a route with a bug might, and returns whether that
+// rule refused it.
+fn breaks(rule: Str, statement: sql.Statement) -> Bool {
+  with db.Pool = db.new_pool(), Db = test_db.of_scene() {
+    db.transaction(tx => tx.execute(statement)) catch e {
+      return e.operator_message().contains(rule)
+    }
+  }
+
+  false
+}
+
+test "the database refuses to change what has been approved, or to store a false approval" {
+  with_server(() => {
+    ann = member("ann")
+    path = add_draft(ann)
+    _ = approve(invited(ann, path, "bo"), path)
+    _ = (invited(ann, path, "cy"), member("di"))
+    expect breaks("approval_pattern_id_version_fkey", "update pattern set version = 2")
+    expect breaks("edit_makes_a_version", "update pattern set title = 'Other'")
+    expect breaks("edit_makes_a_version", "update pattern set width = 200")
+    expect breaks(
+      "approved_creases_gain_none",
+      "insert into crease values (1, 3, 0, 0, 1, 2, 'valley')",
+    )
+    expect breaks("creases_are_only_replaced", "update crease set fold = 'valley'")
+    expect breaks("approved_creases_lose_none", "delete from crease where position = 0")
+    expect breaks("designer_is_not_a_reviewer", "insert into invitation values (1, 'ann')")
+    expect breaks("approval_pattern_id_reviewer_fkey", "insert into approval values (1, 'di', 1)")
+    expect breaks("approval_pattern_id_version_fkey", "insert into approval values (1, 'cy', 2)")
+  })
+}
+
 // ## Every route
 
 fn set_up_studio(name: Str) -> Customer {
@@ -258,6 +370,7 @@ fn set_up_studio(name: Str) -> Customer {
   _ = designer.put(crane, design("{name}'s crane"))
   reviewer = invited(designer, crane, "{name}-reviewer")
   leaver = invited(designer, crane, "{name}-leaver")
+  _ = approve(reviewer, crane, 2)
   for list in ["/patterns", "{crane}/invitations"] {
     _ = designer.get("{list}?after={designer.get("{list}?limit=1").text_at("next")}")
   }

@@ -58,6 +58,7 @@ fn add_pattern(caller: SignedIn<Text>, edit tx: Tx, design: Design) -> Created<P
 fn edit_pattern(designer: Designer, edit tx: Tx, design: Design) -> Pattern {
   draft = designer.draft()
   refuse_flaws(design)
+  draft.clear_approvals(edit tx)
   edited = row.required(tx.execute_one<Pattern>("""
     update {draft.row()}
     set version = version + 1, title = {design.title},

@@ -1,11 +1,10 @@
-// The routes for invitations.
+// The routes for invitations and approvals.
 import error
 import json { Json }
-import sql { Row }
 import server/db { Page, Tx }
 import server/http
 import server/verbs { Verbs }
-import ./access { Designer, Viewer }
+import ./access { Designer, Review, Reviewer, Viewer }
 import ./accounts { Name }
 import ./patterns { Paging }
 
@@ -13,14 +12,13 @@ pub fn add_routes(edit router: http.Router<Text>) {
   router.query("GET /patterns/:id/invitations", list_invitations)
   router.change("POST /patterns/:id/invitations", invite)
   router.change("DELETE /patterns/:id/invitations/:reviewer", withdraw_invitation)
+  router.change("POST /patterns/:id/approvals", approve)
 }
 
 // ## Invitations
 
-data Invitation is Json, Row { reviewer: Text }
-
-fn list_invitations(viewer: Viewer, edit tx: Tx, paging: Paging) -> Page<Invitation> {
-  tx.page<Invitation>(viewer.invitations(), "reviewer", paging.page())
+fn list_invitations(viewer: Viewer, edit tx: Tx, paging: Paging) -> Page<Review> {
+  tx.page<Review>(viewer.reviews(), "reviewer", paging.page())
 }
 
 data NewInvitation is Json { reviewer: Name }
@@ -41,6 +39,25 @@ fn invite(designer: Designer, edit tx: Tx, new: NewInvitation) {
     """)
 }
 
+// Their approval goes with it.
 fn withdraw_invitation(designer: Designer, edit tx: Tx, reviewer: Name) {
   tx.must_change("delete from {designer.draft().invitations()} where reviewer = {reviewer}")
+}
+
+// ## Approvals
+
+// The reviewer says which version they looked at, since the designer may have edited it since.
+data NewApproval is Json { version: Int }
+
+fn approve(reviewer: Reviewer, edit tx: Tx, new: NewApproval) {
+  pattern = reviewer.pattern
+  if new.version != pattern.version {
+    fail error.conflict("the current version is {pattern.version}", code: "not_current")
+  }
+
+  tx.execute("""
+    insert into {reviewer.own_approval()} (pattern_id, reviewer, version)
+    values ({pattern.id}, {reviewer.name}, {new.version})
+    on conflict (pattern_id, reviewer) do nothing
+    """)
 }
