@@ -186,6 +186,20 @@ pub fn OwnDraft.clear_approvals(self, edit tx: Tx) {
   tx.execute("delete from {Approvals.rows()} where pattern_id = {@pattern.id}")
 }
 
+pub data PendingReviews is Json, Row { id: Int, title: Text, version: Int, awaiting: List<Text> }
+
+// Each of the caller's own drafts, with the reviewers who have yet to approve it. The database only
+// holds approvals of current versions.
+pub fn pending_reviews(caller: SignedIn<Text>) -> sql.Rows<PendingReviews> {
+  """
+    select id, title, version, array(
+      select reviewer from {Invitations.rows()} left join {Approvals.rows()} using (pattern_id, reviewer)
+      where pattern_id = pattern.id and approval.version is null order by reviewer
+    ) as awaiting
+    from {Patterns.rows()} where designer = {caller.id} and status = 'draft'
+    """
+}
+
 // ## Reviewers
 
 pub check Reviewer { pub readonly name: Text, pub readonly pattern: Pattern }

@@ -327,6 +327,32 @@ test "an approval that races an edit never counts for the new version" {
   })
 }
 
+// ## Pending reviews
+
+// The title of each draft, and whom it's waiting for.
+fn awaited(designer: TestClient) -> List<(Text, List<Text>)> {
+  items = designer.get("/pending-reviews").json_at("items")
+  json.decode<List<access.PendingReviews>>(items).map(draft => (draft.title, draft.awaiting))
+}
+
+test "a designer is told who has yet to approve the current version of each draft" {
+  with_server(() => {
+    ann = member("ann")
+    (crane, frog, _) = (add_draft(ann, "Crane"), add_draft(ann, "Frog"), add_draft(ann, "Boat"))
+    (cy, bo) = (invited(ann, crane, "cy"), invited(ann, crane, "bo"))
+    _ = invite(ann, frog, "bo")
+    expect awaited(ann) == [("Crane", ["bo", "cy"]), ("Frog", ["bo"]), ("Boat", [])]
+
+    _ = approve(bo, crane)
+    expect awaited(ann) == [("Crane", ["cy"]), ("Frog", ["bo"]), ("Boat", [])]
+
+    _ = (approve(cy, crane), approve(bo, frog), ann.put(crane, design("Crane")))
+    expect awaited(ann) == [("Crane", ["bo", "cy"]), ("Frog", []), ("Boat", [])]
+    expect ann.get("/pending-reviews").int_at("items.0.version") == 2
+    expect awaited(bo) == []
+  })
+}
+
 // ## The database's own rules
 
 // Sends a statement straight to the database, as a route with a bug might, and returns whether that
@@ -371,7 +397,7 @@ fn set_up_studio(name: Str) -> Customer {
   reviewer = invited(designer, crane, "{name}-reviewer")
   leaver = invited(designer, crane, "{name}-leaver")
   _ = approve(reviewer, crane, 2)
-  for list in ["/patterns", "{crane}/invitations"] {
+  for list in ["/patterns", "/pending-reviews", "{crane}/invitations"] {
     _ = designer.get("{list}?after={designer.get("{list}?limit=1").text_at("next")}")
   }
 

@@ -2,9 +2,9 @@
 import error
 import json { Json }
 import server/db { Page, Tx }
-import server/http
+import server/http { SignedIn }
 import server/verbs { Verbs }
-import ./access { Designer, Review, Reviewer, Viewer }
+import ./access { Designer, PendingReviews, Review, Reviewer, Viewer }
 import ./accounts { Name }
 import ./patterns { Paging }
 
@@ -13,6 +13,7 @@ pub fn add_routes(edit router: http.Router<Text>) {
   router.change("POST /patterns/:id/invitations", invite)
   router.change("DELETE /patterns/:id/invitations/:reviewer", withdraw_invitation)
   router.change("POST /patterns/:id/approvals", approve)
+  router.read("GET /pending-reviews", list_pending_reviews)
 }
 
 // ## Invitations
@@ -60,4 +61,8 @@ fn approve(reviewer: Reviewer, edit tx: Tx, new: NewApproval) {
     values ({pattern.id}, {reviewer.name}, {new.version})
     on conflict (pattern_id, reviewer) do nothing
     """)
+}
+
+fn list_pending_reviews(caller: SignedIn<Text>, paging: Paging) -> Page<PendingReviews> {
+  db.page<PendingReviews>(access.pending_reviews(caller), "id", paging.page())
 }
