@@ -96,14 +96,18 @@ Invitations is tables.Shared { name = "invitation" }
 pub type Approvals {}
 Approvals is tables.Shared { name = "approval" }
 
-// This is the one rule about who sees a pattern.
-pub fn visible_patterns(caller: SignedIn<Text>) -> sql.Rows<Patterns> {
+// Those that the caller designed or is invited to. This is the only way to see a draft.
+pub fn patterns_of(caller: SignedIn<Text>) -> sql.Rows<Patterns> {
   Patterns.rows()
     .where_any([
       "designer = {caller.id}",
       "id in (select pattern_id from {Invitations.rows()} where reviewer = {caller.id})",
     ])
     .read_only()
+}
+
+pub fn published_patterns() -> sql.Rows<Patterns> {
+  Patterns.rows().where("status = 'published'").read_only()
 }
 
 // ## Viewers
@@ -122,7 +126,9 @@ pub Viewer is verbs.Caller<Text> {
 
 // A draft that the caller can't see gets 404, as if it didn't exist.
 fn find_visible(edit tx: Tx, caller: SignedIn<Text>, id: Int) -> Pattern {
-  error.found(tx.find<Pattern>(visible_patterns(caller), id))
+  error.found(
+    tx.find<Pattern>(patterns_of(caller), id) else tx.find<Pattern>(published_patterns(), id)
+  )
 }
 
 pub fn Viewer.creases(self) -> sql.Rows<Creases> { creases_of(@pattern).read_only() }
@@ -158,10 +164,20 @@ pub Designer is verbs.Caller<Text> {
   }
 }
 
-// The right to change a pattern.
+// The right to change a pattern, which ends when it's published.
 pub check OwnDraft { pub readonly pattern: Pattern }
 
-pub fn Designer.draft(self) -> OwnDraft { OwnDraft { pattern: @pattern } }
+// This isn't part of `admit`, which also runs for a retry of the request that published it.
+pub fn Designer.draft(self) -> OwnDraft {
+  refuse_published(@pattern)
+  OwnDraft { pattern: @pattern }
+}
+
+fn refuse_published(pattern: Pattern) {
+  if pattern.status is :published {
+    fail error.conflict("a published pattern can't be changed", code: "published")
+  }
+}
 
 pub fn add_draft(edit tx: Tx, caller: SignedIn<Text>, title: Str, sheet: Sheet) -> OwnDraft {
   pattern = row.required(tx.execute_one<Pattern>("""
@@ -179,6 +195,14 @@ pub fn OwnDraft.creases(self) -> sql.Writable<Creases, sql.Everyone> { creases_o
 
 pub fn OwnDraft.invitations(self) -> sql.Writable<Invitations, sql.Everyone> {
   Invitations.rows().restrict_to("pattern_id = {@pattern.id}")
+}
+
+pub fn OwnDraft.has_approval(self, edit tx: Tx) -> Bool {
+  reviewer = tx.one<Text>("""
+    select reviewer from {Approvals.rows()}
+    where pattern_id = {@pattern.id} and version = {@pattern.version} limit 1
+    """)
+  reviewer is not none
 }
 
 // A designer may clear approvals, but never add one.
@@ -217,5 +241,6 @@ pub Reviewer is verbs.Caller<Text> {
 }
 
 pub fn Reviewer.own_approval(self) -> sql.Writable<Approvals, sql.Everyone> {
+  refuse_published(@pattern)
   Approvals.rows().restrict_to("pattern_id = {@pattern.id} and reviewer = {@name}")
 }

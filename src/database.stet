@@ -92,5 +92,17 @@ pub Migrations is db.Schema {
       "not exists (select 1 from approval where pattern_id = old.pattern_id)",
     ),
     db_rules.on_update("creases_are_only_replaced", "crease", "false"),
+    db.step(
+      "index_published",
+      "create index published_pattern on pattern (id) where status = 'published'",
+    ),
+
+    // A published pattern keeps an approval, so the rules above keep its creases as they are.
+    db_rules.always(
+      "published_is_approved",
+      "pattern",
+      "status = 'draft' or exists (select 1 from approval where pattern_id = pattern.id)",
+    ),
+    db_rules.on_update("published_is_final", "pattern", "old.status = 'draft'"),
   ]
 }

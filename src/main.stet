@@ -13,12 +13,14 @@ import ./access { Rank }
 import ./accounts
 import ./database
 import ./patterns
+import ./publishing
 import ./reviews
 
 fn add_routes(edit router: http.Router<Text>) {
   accounts.add_routes(edit router)
   patterns.add_routes(edit router)
   reviews.add_routes(edit router)
+  publishing.add_routes(edit router)
   router.health("/healthz", () => true)
 }
 

@@ -116,7 +116,7 @@ test "a draft is hidden from other members and from the admin" {
     for other in [member("bo"), admin()] {
       expect other.get(path).status() == 404
       expect other.get(path).body == other.get("/patterns/999").body
-      expect titles(other.get("/patterns")) == []
+      expect titles(other.get("/patterns")) == [] and titles(other.get("/published")) == []
     }
 
     expect anonymous().get(path).status() == 401
@@ -353,6 +353,85 @@ test "a designer is told who has yet to approve the current version of each draf
   })
 }
 
+// ## Publishing
+
+fn publish(designer: TestClient, path: Str) -> Reply { designer.post("{path}/publish", "") }
+
+test "publishing takes an approval of the current version" {
+  with_server(() => {
+    ann = member("ann")
+    (path, other) = (add_draft(ann), add_draft(ann, "Other"))
+    (bo, _) = (invited(ann, path, "bo"), invited(ann, path, "cy"))
+    _ = approve(invited(ann, other, "di"), other)
+    expect publish(ann, path).text_at("code") == "not_approved"
+
+    _ = (approve(bo, path), ann.put(path, design("Edited")))
+    expect publish(ann, path).text_at("code") == "not_approved"
+
+    _ = approve(bo, path, 2)
+    expect publish(bo, path).status() == 403 and publish(member("ed"), path).status() == 404
+    expect publish(ann, path).text_at("status") == "published"
+    expect ann.get(path).text_at("status") == "published"
+    expect awaited(ann) == [("Other", [])]
+  })
+}
+
+test "a refusal names each vertex and the check that it failed, whether or not it's approved" {
+  with_server(() => {
+    ann = member("ann")
+    path = add_draft(ann, "Bad", [
+      line(:mountain, 0, 10, 20, 10),
+      line(:mountain, 20, 10, 20, 0),
+      line(:mountain, 70, 0, 71, 100),
+      line(:mountain, 60, 100, 81, 0),
+    ])
+    faults = `[{"vertex":{"x":20,"y":10},"check":"kawasaki","degrees":90},`
+      + `{"vertex":{"x":70.5,"y":50},"check":"maekawa","mountains":4,"valleys":0}]`
+    expect publish(ann, path).json_at("faults") == faults
+
+    _ = approve(invited(ann, path, "bo"), path)
+    refusal = publish(ann, path)
+    expect refusal.status() == 422 and refusal.text_at("code") == "folding_check_failed"
+    expect refusal.json_at("faults") == faults
+    expect ann.get(path).text_at("status") == "draft"
+  })
+}
+
+test "every member sees a published pattern, and nobody can change it" {
+  with_server(() => {
+    ann = member("ann")
+    (path, _) = (add_draft(ann), add_draft(ann, "Secret"))
+    (bo, cy, di) = (invited(ann, path, "bo"), invited(ann, path, "cy"), member("di"))
+    _ = (approve(bo, path), publish(ann, path))
+    expect di.get(path).json_at("creases") == json.encode(waterbomb)
+    expect titles(di.get("/published")) == ["Base"] and titles(di.get("/patterns")) == []
+    expect reviews(di, path) == []
+    expect anonymous().get(path).status() == 401
+
+    expect approve(di, path).status() == 403 and di.put(path, design("Mine")).status() == 403
+    for refusal in [
+      ann.put(path, design("Edited")),
+      invite(ann, path, "di"),
+      ann.delete("{path}/invitations/bo"),
+      approve(cy, path),
+      publish(ann, path),
+    ] {
+      expect refusal.status() == 409 and refusal.text_at("code") == "published"
+    }
+  })
+}
+
+test "a retry of publishing succeeds, even if the first reply was lost" {
+  with_server(() => {
+    ann = member("ann")
+    path = add_draft(ann)
+    _ = approve(invited(ann, path, "bo"), path)
+    retrying = ann.with_header("idempotency-key", "k")
+    _ = simulate(only: [:lost_reply], () => publish(retrying, path))
+    expect publish(retrying, path).text_at("status") == "published"
+  })
+}
+
 // ## The database's own rules
 
 // Sends a statement straight to the database, as a route with a bug might, and returns whether that
@@ -388,6 +467,17 @@ test "the database refuses to change what has been approved, or to store a false
   })
 }
 
+test "the database refuses a published pattern that has no approval, or that changes" {
+  with_server(() => {
+    ann = member("ann")
+    path = add_draft(ann)
+    expect breaks("published_is_approved", "update pattern set status = 'published'")
+    _ = (approve(invited(ann, path, "bo"), path), publish(ann, path))
+    expect breaks("published_is_approved", "delete from invitation")
+    expect breaks("published_is_final", "update pattern set status = 'draft'")
+  })
+}
+
 // ## Every route
 
 fn set_up_studio(name: Str) -> Customer {
@@ -412,6 +502,8 @@ test "each route keeps studios apart" {
   set_time_limit(5m)
   access_test.run(with_server, set_up_studio, [
     :shared_input("POST /patterns/:id/invitations", "reviewer"),  // Anyone may be invited.
-    :untested("/accounts/*"),                                     // Only the admin can call these.
+    :shared_reply("GET /published"),
+    :grants_access("POST /patterns/:id/publish"),
+    :untested("/accounts/*"),  // Only the admin can call these.
   ])
 }

@@ -13,6 +13,7 @@ import ./geometry { Coordinate, Crease, Fold, Point, Sheet }
 
 pub fn add_routes(edit router: http.Router<Text>) {
   router.read("GET /patterns", list_patterns)
+  router.read("GET /published", list_published)
   router.query("GET /patterns/:id", show_pattern)
 
   // There's room for the most creases, even in indented JSON.
@@ -28,7 +29,11 @@ pub fn add_routes(edit router: http.Router<Text>) {
 pub type Paging = owned.Wanted<100>
 
 fn list_patterns(caller: SignedIn<Text>, paging: Paging) -> Page<Pattern> {
-  db.page<Pattern>(access.visible_patterns(caller), "id", paging.page())
+  db.page<Pattern>(access.patterns_of(caller), "id", paging.page())
+}
+
+fn list_published(_: SignedIn<Text>, paging: Paging) -> Page<Pattern> {
+  db.page<Pattern>(access.published_patterns(), "id", paging.page())
 }
 
 data Detail is Json { pattern: format.Flat<Pattern>, creases: List<Crease> }
@@ -91,7 +96,7 @@ data CreaseRow is Row {
   fold: Fold,
 }
 
-fn load_creases(edit tx: Tx, rows: sql.Rows<access.Creases>) -> List<Crease> {
+pub fn load_creases(edit tx: Tx, rows: sql.Rows<access.Creases>) -> List<Crease> {
   tx.all<CreaseRow>("select * from {rows} order by position").map(saved => Crease {
     from: Point { x: saved.from_x, y: saved.from_y },
     to: Point { x: saved.to_x, y: saved.to_y },
