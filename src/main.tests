@@ -1,6 +1,7 @@
 // These tests run the real server beside an empty database, on a simulated network and clock.
 import json
 import keys { FakeKeys }
+import random
 import sql
 import tasks
 import server/access_test { Customer }
@@ -429,6 +430,148 @@ test "a retry of publishing succeeds, even if the first reply was lost" {
     retrying = ann.with_header("idempotency-key", "k")
     _ = simulate(only: [:lost_reply], () => publish(retrying, path))
     expect publish(retrying, path).text_at("status") == "published"
+  })
+}
+
+const loose_end: List<Crease> = [line(:valley, 0, 0, 50, 50)]
+
+test "when publishing races an edit and its approval, only a checked version is published" {
+  with_server(() => {
+    ann = member("ann")
+    path = add_draft(ann)
+    bo = invited(ann, path, "bo")
+    _ = approve(bo, path)
+    statuses = simulate(only: [], () => tasks.map_index(2, i => {
+      if i == 0 { return publish(ann, path).status() }
+      edited = ann.put(path, design("Loose", loose_end))
+      _ = approve(bo, path, 2)
+      edited.status()
+    }))
+
+    shown = ann.get(path)
+    if shown.text_at("status") == "published" {
+      expect statuses == [200, 409] and shown.json_at("creases") == json.encode(waterbomb)
+    } else {
+      expect statuses == [409, 200] or statuses == [422, 200]
+    }
+  })
+}
+
+test "when publishing races the withdrawal of its only approver, just one succeeds" {
+  with_server(() => {
+    ann = member("ann")
+    path = add_draft(ann)
+    _ = approve(invited(ann, path, "bo"), path)
+    statuses = simulate(only: [], () => tasks.map_index(2, i => {
+      if i == 0 {
+        publish(ann, path).status()
+      } else {
+        ann.delete("{path}/invitations/bo").status()
+      }
+    }))
+
+    expect statuses == [200, 409] or statuses == [409, 204]
+  })
+}
+
+// ## A plain model of one pattern, which Ann designs
+
+type Person = ann | bo | cy
+type Action = redraw(passes: Bool) | ask(Person) | drop(Person) | agree(is_current: Bool) | release
+
+data Model {
+  version: Int = 1,
+  passes: Bool = true,
+  is_published: Bool = false,
+  invited: List<Person> = [],
+  approved: List<Person> = [],
+}
+
+fn Model.shows_to(self, who: Person) -> Bool { @is_published or who == :ann or @invited.has(who) }
+
+// Returns the status that the server should answer with.
+fn Model.apply(edit self, who: Person, action: Action) -> Int {
+  if not @shows_to(who) { return 404 }
+  is_allowed = if action is :agree(_) { @invited.has(who) } else { who == :ann }
+  if not is_allowed { return 403 }
+  if @is_published { return 409 }
+
+  match action {
+    :redraw(passes) => {
+      self = Model { version: @version + 1, passes, invited: @invited }
+      200
+    }
+    :ask(:ann) => 422
+    :ask(other) => {
+      _ = @invited.push_unique(other)
+      204
+    }
+    :drop(other) => {
+      if not @invited.has(other) { return 404 }
+      @invited.retain(each => each != other)
+      @approved.retain(each => each != other)
+      204
+    }
+    :agree(is_current) => {
+      if not is_current { return 409 }
+      @approved.push(who)
+      204
+    }
+    :release => {
+      if not @passes { return 422 }
+      if @approved.is_empty() { return 409 }
+      @is_published = true
+      200
+    }
+  }
+}
+
+fn send(client: TestClient, path: Str, version: Int, action: Action) -> Reply {
+  match action {
+    :redraw(passes) => client.put(path, design("Base", if passes { waterbomb } else { loose_end }))
+    :ask(other) => invite(client, path, other.name)
+    :drop(other) => client.delete("{path}/invitations/{other.name}")
+    :agree(is_current) => approve(client, path, if is_current { version } else { version - 1 })
+    :release => publish(client, path)
+  }
+}
+
+// Most steps are by someone who may take them, so that a run gets as far as publishing.
+fn random_step(edit rng: random.Rng) -> (Person, Action) {
+  reviewer = Person.all[1 + rng.below(2)]
+  action: Action = match rng.below(10) {
+    0 | 1 => :redraw(rng.below(2) == 0)
+    2 | 3 => :ask(Person.all[rng.below(3)])
+    4 => :drop(reviewer)
+    5..=7 => :agree(rng.below(4) > 0)
+    else => :release
+  }
+
+  if rng.below(5) == 0 { return (Person.all[rng.below(3)], action) }
+  (if action is :agree(_) { reviewer } else { :ann }, action)
+}
+
+test "the server agrees with a plain model" {
+  set_time_limit(5m)
+  var rng = random.new(each(0..12))
+  with_server(() => {
+    clients = Person.all.map(person => member(person.name))
+    path = add_draft(clients[0])
+    var model = Model {}
+    for _ in 0..30 {
+      (who, action) = random_step(edit rng)
+      reply = send(clients[Int(who)], path, model.version, action)
+      expect reply.status() == model.apply(who, action)
+
+      for person in Person.all {
+        expect clients[Int(person)].get(path).status()
+          == if model.shows_to(person) { 200 } else { 404 }
+      }
+
+      pending = Person.all.filter(each => model.invited.has(each) and not model.approved.has(each))
+      names: List<Text> = pending.map(each => "{each.name}")
+      expect awaited(clients[0]) == if model.is_published { [] } else { [("Base", names)] }
+    }
   })
 }
 
