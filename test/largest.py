@@ -1,0 +1,146 @@
+#!/usr/bin/env python3
+"""Runs the largest patterns through the built server, and has real clients race on it."""
+import json
+import os
+import subprocess
+import time
+import urllib.error
+import urllib.request
+from concurrent.futures import ThreadPoolExecutor
+
+ADMIN = "the admin's token for this script"
+MAX_CREASES = 5000
+SIDE = 1_000_000
+
+
+def call(token, method, path, body=None):
+    request = urllib.request.Request(
+        os.environ["URL"] + path,
+        data=None if body is None else json.dumps(body, indent=2).encode(),
+        headers={"Authorization": f"Bearer {token}", "Content-Type": "application/json"},
+        method=method,
+    )
+    try:
+        response = urllib.request.urlopen(request, timeout=60)
+    except urllib.error.HTTPError as refusal:
+        response = refusal
+    with response:
+        return response.status, json.loads(response.read() or "null")
+
+
+def must(status, token, method, path, body=None):
+    got, reply = call(token, method, path, body)
+    assert got == status, (method, path, got, reply)
+    return reply
+
+
+def member(name):
+    return must(201, ADMIN, "POST", "/accounts", {"name": name})["token"]
+
+
+def line(fold, x1, y1, x2, y2):
+    return {"from": {"x": x1, "y": y1}, "to": {"x": x2, "y": y2}, "fold": fold}
+
+
+def design(creases, side=SIDE):
+    return {"title": "鶴" * 200, "sheet": {"width": side, "height": side}, "creases": creases}
+
+
+def lattice(cells):
+    """Rows, columns and diagonals, which cross in threes. Every vertex passes, so all are checked."""
+    step = SIDE // cells
+    side = step * cells
+    creases = [line("valley", 0, 0, side, side)]
+    for at in range(step, side, step):
+        creases += [line("mountain", at, 0, at, side), line("mountain", 0, at, side, at)]
+        creases += [line("valley", at, 0, side, side - at), line("valley", 0, at, side - at, side)]
+    return design(creases, side)
+
+
+def fan():
+    """Every crease passes through the middle, so each meets every other at one vertex."""
+    folds = ["mountain", "valley"]
+    return design([line(folds[i % 2], i * 199, 0, SIDE - i * 199, SIDE) for i in range(MAX_CREASES - 1)])
+
+
+def pleats(count):
+    return design([line("valley", 0, y + 1, SIDE, y + 1) for y in range(count)])
+
+
+def tangle():
+    """Every crease crosses every other, nearly always at a vertex of their own."""
+    return design([line("valley", 0, i * 199, SIDE, SIDE - i * i // 26 - i) for i in range(MAX_CREASES)])
+
+
+def test_largest_patterns(ann, bo):
+    must(400, ann, "POST", "/patterns", pleats(MAX_CREASES + 1))
+    for name, pattern, status in [
+        ("lattice", lattice(MAX_CREASES // 4), 200),
+        ("fan", fan(), 200),
+        ("pleats", pleats(MAX_CREASES), 200),
+        ("tangle", tangle(), 422),
+    ]:
+        started = time.monotonic()
+        path = f"/patterns/{must(201, ann, 'POST', '/patterns', pattern)['id']}"
+        must(200, ann, "PUT", path, pattern)
+        must(204, ann, "POST", f"{path}/invitations", {"reviewer": "bo"})
+        assert must(200, bo, "GET", path)["creases"] == pattern["creases"]
+        must(204, bo, "POST", f"{path}/approvals", {"version": 2})
+        saved = time.monotonic()
+        must(status, ann, "POST", f"{path}/publish")
+        print(f"{name}: {saved - started:.2f} s to save twice, {time.monotonic() - saved:.2f} s to check")
+
+
+def test_edit_during_check(ann, bo, pool):
+    """The checks of version 1 pass, but mustn't let a bad version 2 be published."""
+    path = f"/patterns/{must(201, ann, 'POST', '/patterns', lattice(600))['id']}"
+    must(204, ann, "POST", f"{path}/invitations", {"reviewer": "bo"})
+    publishing = pool.submit(call, ann, "POST", f"{path}/publish")
+    time.sleep(0.1)
+    must(200, ann, "PUT", path, design([line("valley", 0, 0, 5, 5)]))
+    must(204, bo, "POST", f"{path}/approvals", {"version": 2})
+    assert publishing.result()[0] in (409, 422), publishing.result()
+    assert must(200, ann, "GET", path)["status"] == "draft"
+
+
+def test_designers_at_once(pool):
+    def work(number):
+        designer, reviewer = member(f"designer-{number}"), member(f"reviewer-{number}")
+        for _ in range(5):
+            path = f"/patterns/{must(201, designer, 'POST', '/patterns', pleats(200))['id']}"
+            must(204, designer, "POST", f"{path}/invitations", {"reviewer": f"reviewer-{number}"})
+            must(204, reviewer, "POST", f"{path}/approvals", {"version": 1})
+            must(200, designer, "PUT", path, pleats(300))
+            must(409, designer, "POST", f"{path}/publish")
+            must(204, reviewer, "POST", f"{path}/approvals", {"version": 2})
+            must(200, designer, "POST", f"{path}/publish")
+
+    list(pool.map(work, range(8)))
+
+
+def wait_until_up(server):
+    for _ in range(600):
+        assert server.poll() is None, "the server stopped"
+        try:
+            urllib.request.urlopen(os.environ["URL"] + "/healthz").close()
+            return
+        except OSError:
+            time.sleep(0.1)
+    raise AssertionError("the server didn't start")
+
+
+def main():
+    server = subprocess.Popen([os.environ["PROGRAM"]], env={**os.environ, "ADMIN_TOKEN": ADMIN})
+    try:
+        wait_until_up(server)
+        ann, bo = member("ann"), member("bo")
+        with ThreadPoolExecutor(8) as pool:
+            test_designers_at_once(pool)
+            test_largest_patterns(ann, bo)
+            test_edit_during_check(ann, bo, pool)
+    finally:
+        server.terminate()
+        server.wait()
+
+
+main()
