@@ -1,6 +1,6 @@
 // Maekawa's and Kawasaki's conditions, which every vertex inside the sheet's edge has to meet.
 import math { pi }
-import ./geometry { Crease, Sheet, Vector }
+import ./geometry { Crease, Fold, Sheet, Vector }
 import ./vertices { Place, Ray, Vertex }
 
 must only panic explicitly
@@ -21,21 +21,46 @@ pub data Fault { place: Place, failure: Failure }
 const max_faults = 100
 
 pub fn faults(sheet: Sheet, creases: [Crease]) -> List<Fault> {
+  claim result.is_empty()
+    == every at in 0..creases.size { all_are_sound(sheet, vertices.first_met_on(creases, at)) }
+
   var found = List<Fault>()
   for at in 0..creases.size {
-    for vertex in vertices.first_met_on(creases, at) {
-      if not vertex.place.is_inside(sheet) { continue }
-      failure = failed_check(vertex.rays) else continue
-      found.push(Fault { place: vertex.place, failure })
-      if found.size == max_faults { return found }
-    }
+    invariant found.is_empty()
+      == every done in 0..at { all_are_sound(sheet, vertices.first_met_on(creases, done)) }
+
+    found.append(faults_among(sheet, vertices.first_met_on(creases, at)))
+    if found.size >= max_faults { return found.first_items(max_faults) }
   }
 
   found
 }
 
+fn faults_among(sheet: Sheet, candidates: [Vertex]) -> List<Fault> {
+  claim result.is_empty() == all_are_sound(sheet, candidates)
+
+  candidates.filter_map(vertex => {
+    if not vertex.place.is_inside(sheet) { return none }
+    Fault { place: vertex.place, failure: try failed_check(vertex.rays) }
+  })
+}
+
 // Maekawa's comes first, since it also shows that there's an even number of angles to alternate.
 fn failed_check(rays: [Ray]) -> Failure? {
+  claim (result is none) == (meets_maekawa(rays) and meets_kawasaki(bearings_in_order(rays)))
+
+  // A refusal never blames a check that the vertex passes.
+  claim if result is :maekawa(mountains, valleys) {
+    not meets_maekawa(rays)
+      and mountains == count_of(:mountain, rays)
+      and valleys == count_of(:valley, rays)
+  }
+
+  claim if result is :kawasaki(_) { not meets_kawasaki(bearings_in_order(rays)) }
+
+  // Paper can't lie flat around a loose end, or any other odd number of creases.
+  claim if rays.size % 2 == 1 { result is not none }
+
   mountains = rays.count(ray => ray.fold is :mountain)
   valleys = rays.size - mountains
   if (mountains - valleys).abs() != 2 { return :maekawa(mountains, valleys) }
@@ -46,6 +71,9 @@ fn failed_check(rays: [Ray]) -> Failure? {
 }
 
 fn bearings_in_order(rays: [Ray]) -> List<Bearing> {
+  claim is_permutation(result, rays.map(ray => bearing(ray.direction)))
+  claim every i in 1..result.size { result[i - 1] <= result[i] }
+
   var bearings = rays.map(ray => bearing(ray.direction))
   bearings.sort_by_int(each => each)
   bearings
@@ -59,7 +87,59 @@ fn bearing(direction: Vector) -> Bearing {
 
 // Adds the angle between the first two creases, the angle between the next two, and so on.
 fn every_other_angle(bearings: [Bearing]) -> Int {
+  proved require every i in 1..bearings.size { bearings[i - 1] <= bearings[i] }
+  claim 0 <= result <= full_turn
+  claim if bearings.size % 2 == 0 { result == alternate_sum(bearings, 0, bearings.size / 2) }
+  claim if bearings.size % 2 == 0 and bearings.size > 0 {
+    full_turn - result == alternate_sum(bearings, 1, bearings.size / 2)
+  }
+
   var total = 0
-  for pair in 0..bearings.size / 2 { total += bearings[2 * pair + 1] - bearings[2 * pair] }
+  for pair in 0..bearings.size / 2 {
+    invariant total == alternate_sum(bearings, 0, pair)
+    invariant if pair > 0 { 0 <= total <= bearings[2 * pair - 1] }
+    invariant if pair > 0 {
+      total + alternate_sum(bearings, 1, pair - 1) == bearings[2 * pair - 1] - bearings[0]
+    }
+
+    total += bearings[2 * pair + 1] - bearings[2 * pair]
+  }
+
   total
+}
+
+// ## The two conditions, in the spec's words
+
+spec fn all_are_sound(sheet: Sheet, candidates: [Vertex]) -> Bool {
+  every vertex in candidates {
+    if vertex.place.is_inside(sheet) {
+      meets_maekawa(vertex.rays) and meets_kawasaki(bearings_in_order(vertex.rays))
+    }
+  }
+}
+
+spec fn count_of(fold: Fold, rays: [Ray]) -> Int { rays.count(ray => ray.fold == fold) }
+
+spec fn meets_maekawa(rays: [Ray]) -> Bool {
+  count_of(:mountain, rays) == count_of(:valley, rays) + 2
+    or count_of(:valley, rays) == count_of(:mountain, rays) + 2
+}
+
+// It has to hold whichever angle one starts from.
+spec fn meets_kawasaki(bearings: [Bearing]) -> Bool {
+  179_900_000 <= alternate_sum(bearings, 0, bearings.size / 2) <= 180_100_000
+    and 179_900_000 <= alternate_sum(bearings, 1, bearings.size / 2) <= 180_100_000
+}
+
+// Adds `count` angles: the one after the crease `first`, and every other one from there.
+spec fn alternate_sum(bearings: [Bearing], first: Int, count: Int) -> Int {
+  if count <= 0 { return 0 }
+  alternate_sum(bearings, first, count - 1) + angle_after(bearings, first + 2 * (count - 1))
+}
+
+// The last crease's neighbor is the first, a full turn later.
+spec fn angle_after(bearings: [Bearing], at: Int) -> Int {
+  if not (0 <= at < bearings.size) { return 0 }
+  next = if at + 1 < bearings.size { bearings[at + 1] } else { bearings[0] + 360_000_000 }
+  next - bearings[at]
 }
