@@ -169,6 +169,9 @@ pub check OwnDraft { pub readonly pattern: Pattern }
 
 // This isn't part of `admit`, which also runs for a retry of the request that published it.
 pub fn Designer.draft(self) -> OwnDraft {
+  claim succeeds == (@pattern.status is :draft)
+  claim if succeeds { result.pattern == @pattern }
+
   refuse_published(@pattern)
   OwnDraft { pattern: @pattern }
 }

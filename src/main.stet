@@ -16,6 +16,9 @@ import ./patterns
 import ./publishing
 import ./reviews
 
+// Only `publish` is proved to make the checks first.
+claim never uses publishing.mark_published except [publishing.publish]
+
 fn add_routes(edit router: http.Router<Text>) {
   accounts.add_routes(edit router)
   patterns.add_routes(edit router)

@@ -61,6 +61,8 @@ fn add_pattern(caller: SignedIn<Text>, edit tx: Tx, design: Design) -> Created<P
 
 // Replaces the whole design. That makes a new version, even if nothing differs.
 fn edit_pattern(designer: Designer, edit tx: Tx, design: Design) -> Pattern {
+  claim if succeeds { OwnDraft.clear_approvals called }
+
   draft = designer.draft()
   refuse_flaws(design)
   draft.clear_approvals(edit tx)

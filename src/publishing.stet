@@ -26,6 +26,16 @@ fn check_folding(designer: Designer, take _key: http.CallKey, request: http.Requ
 
 // Faults are reported even without an approval, so a designer can mend them before asking for one.
 fn publish(designer: Designer, edit tx: Tx, findings: Findings) -> Verdict {
+  claim before mark_published(_, published) {
+    findings.faults.is_empty()
+      and findings.version == published.pattern.version
+      and published.pattern.status is :draft
+      and OwnDraft.has_approval(self: published) returned true
+  }
+
+  // A draft that's approved and has no faults isn't refused for folding.
+  claim if succeeds { (result is :published(_)) == findings.faults.is_empty() }
+
   draft = designer.draft()
   if findings.version != draft.pattern.version {
     fail error.conflict("the draft was edited while it was being checked", code: "not_current")

@@ -51,6 +51,10 @@ fn withdraw_invitation(designer: Designer, edit tx: Tx, reviewer: Name) {
 data NewApproval is Json { version: Int }
 
 fn approve(reviewer: Reviewer, edit tx: Tx, new: NewApproval) {
+  claim if succeeds {
+    new.version == reviewer.pattern.version and reviewer.pattern.status is :draft
+  }
+
   pattern = reviewer.pattern
   if new.version != pattern.version {
     fail error.conflict("the current version is {pattern.version}", code: "not_current")

@@ -63,6 +63,17 @@ fn Along.reduced(self) -> Along {
 
 // If two creases share a point, returns how far along each of them it is.
 fn meeting(a: Crease, b: Crease) -> (Along, Along)? {
+  claim if result is some((on_a, on_b)) { is_same_point(a, on_a, b, on_b) }
+
+  // No crossing is missed, wherever it falls between the grid's points.
+  claim every on_a: Along {
+    every on_b: Along {
+      if not are_parallel(a, b) and is_same_point(a, on_a, b, on_b) { result is not none }
+    }
+  } by {
+    crossing_is_within_both(a, on_a, b, on_b)
+  }
+
   turn = cross(a.direction(), b.direction())
 
   // Parallel creases don't overlap, so they can only meet end to end.
@@ -109,3 +120,41 @@ fn add_rays(edit rays: List<Ray>, crease: Crease, along: Along) {
     rays.push(Ray { direction: crease.to.toward(crease.from), fold })
   }
 }
+
+// ## What the claims mean
+
+spec fn are_parallel(a: Crease, b: Crease) -> Bool {
+  (a.to.x - a.from.x) * (b.to.y - b.from.y) == (a.to.y - a.from.y) * (b.to.x - b.from.x)
+}
+
+spec fn is_same_point(a: Crease, on_a: Along, b: Crease, on_b: Along) -> Bool {
+  between(a.from.x, a.to.x, on_a) * on_b.whole == between(b.from.x, b.to.x, on_b) * on_a.whole
+    and between(a.from.y, a.to.y, on_a) * on_b.whole == between(b.from.y, b.to.y, on_b) * on_a.whole
+}
+
+// The coordinate that's so far from `from` to `to`, times `along.whole`.
+spec fn between(from: Int, to: Int, along: Along) -> Int {
+  from * (along.whole - along.part) + to * along.part
+}
+
+// If two creases share a point, Cramer's rule finds how far along each of them it is.
+proof fn crossing_is_within_both(a: Crease, on_a: Along, b: Crease, on_b: Along) {
+  spec turn = cross(a.direction(), b.direction())
+  spec above_a = cross(a.from.toward(b.from), b.direction())
+  spec above_b = cross(a.from.toward(b.from), a.direction())
+  claim if is_same_point(a, on_a, b, on_b) { is_within(above_a, turn) and is_within(above_b, turn) }
+
+  if is_same_point(a, on_a, b, on_b) {
+    prove (above_a * on_a.whole - turn * on_a.part) * on_b.whole == 0
+    prove (above_b * on_b.whole - turn * on_b.part) * on_a.whole == 0
+    same_ratio_is_within(above_a, turn, on_a, on_b.whole)
+    same_ratio_is_within(above_b, turn, on_b, on_a.whole)
+  }
+}
+
+proof fn same_ratio_is_within(above: Int, below: Int, along: Along, factor: Scale) {
+  require (above * along.whole - below * along.part) * factor == 0
+  claim is_within(above, below)
+}
+
+spec fn is_within(above: Int, below: Int) -> Bool { 0 <= above <= below or below <= above <= 0 }
