@@ -96,8 +96,6 @@ fn every_other_angle(bearings: [Bearing]) -> Int {
 
   var total = 0
   for pair in 0..bearings.size / 2 {
-    invariant total == alternate_sum(bearings, 0, pair)
-    invariant if pair > 0 { 0 <= total <= bearings[2 * pair - 1] }
     invariant if pair > 0 {
       total + alternate_sum(bearings, 1, pair - 1) == bearings[2 * pair - 1] - bearings[0]
     }

@@ -145,6 +145,7 @@ proof fn crossing_is_within_both(a: Crease, on_a: Along, b: Crease, on_b: Along)
   claim if is_same_point(a, on_a, b, on_b) { is_within(above_a, turn) and is_within(above_b, turn) }
 
   if is_same_point(a, on_a, b, on_b) {
+    // Crossing the point's two equations with one direction leaves only the other's fraction.
     prove (above_a * on_a.whole - turn * on_a.part) * on_b.whole == 0
     prove (above_b * on_b.whole - turn * on_b.part) * on_a.whole == 0
     same_ratio_is_within(above_a, turn, on_a, on_b.whole)
