@@ -20,3 +20,20 @@
 6. A published pattern never changes.
 7. The reviewers I'm told I'm waiting for are exactly those I've invited who haven't approved the
    current version.
+
+## Other rules
+- A name has 1 to 40 of a-z, 0-9, _ and -. A title has 1 to 200 characters, and isn't blank.
+- The admin has no special view of drafts, but can replace any other account's token, and so is
+  trusted. The admin's own token is only ever `ADMIN_TOKEN`.
+- Every accepted `PUT` is an edit, even if it changes only the title, or nothing. Invitations outlast
+  an edit, and inviting someone isn't one.
+- Inviting or approving twice changes nothing. Inviting an unknown name gets 422, so a member can
+  find out whether a name has an account.
+- A design is refused with 400 if a crease leaves the sheet, has no length, or overlaps another. A
+  draft needn't pass the folding checks to be saved or approved.
+- A pattern with no inner vertex passes the checks, even if it has no creases.
+- Publishing reports folding faults before a missing approval. A vertex that fails both checks is
+  reported for Maekawa's alone.
+- If a draft is edited while it's being checked, publishing gets 409 `not_current`.
+- Nothing limits how many patterns an account has, since only the admin adds accounts. Patterns and
+  accounts can't be deleted.
