@@ -474,12 +474,16 @@ test "when publishing races the withdrawal of its only approver, just one succee
   })
 }
 
-// ## A plain model of one pattern, which Ann designs
+// ## A plain model of several patterns
 
 type Person = ann | bo | cy
 type Action = redraw(passes: Bool) | ask(Person) | drop(Person) | agree(is_current: Bool) | release
 
+// One pattern. An action changes only its own, so the server mustn't let it count for another.
 data Model {
+  path: Text,
+  title: Text,
+  designer: Person,
   version: Int = 1,
   passes: Bool = true,
   is_published: Bool = false,
@@ -487,21 +491,38 @@ data Model {
   approved: List<Person> = [],
 }
 
-fn Model.shows_to(self, who: Person) -> Bool { @is_published or who == :ann or @invited.has(who) }
+fn Model.shows_to(self, who: Person) -> Bool { @is_published or @involves(who) }
+fn Model.involves(self, who: Person) -> Bool { who == @designer or @invited.has(who) }
+
+fn Model.creases(self) -> List<Crease> {
+  if @passes { waterbomb } else { loose_end }
+}
+
+fn Model.reviews_shown_to(self, who: Person) -> List<(Text, Bool)> {
+  Person.all
+    .filter(each => @invited.has(each) and (who == @designer or who == each))
+    .map(each => ("{each.name}", @approved.has(each)))
+}
+
+fn Model.awaiting(self) -> List<Text> {
+  Person.all
+    .filter(each => @invited.has(each) and not @approved.has(each))
+    .map(each => "{each.name}")
+}
 
 // Returns the status that the server should answer with.
 fn Model.apply(edit self, who: Person, action: Action) -> Int {
   if not @shows_to(who) { return 404 }
-  is_allowed = if action is :agree(_) { @invited.has(who) } else { who == :ann }
+  is_allowed = if action is :agree(_) { @invited.has(who) } else { who == @designer }
   if not is_allowed { return 403 }
   if @is_published { return 409 }
 
   match action {
     :redraw(passes) => {
-      self = Model { version: @version + 1, passes, invited: @invited }
+      self = Model { ..self, version: @version + 1, passes, approved: [] }
       200
     }
-    :ask(:ann) => 422
+    :ask(other) if other == @designer => 422
     :ask(other) => {
       _ = @invited.push_unique(other)
       204
@@ -526,9 +547,10 @@ fn Model.apply(edit self, who: Person, action: Action) -> Int {
   }
 }
 
-fn send(client: TestClient, path: Str, version: Int, action: Action) -> Reply {
+fn send(client: TestClient, model: Model, action: Action) -> Reply {
+  Model { path, title, version, .. } = model
   match action {
-    :redraw(passes) => client.put(path, design("Base", if passes { waterbomb } else { loose_end }))
+    :redraw(passes) => client.put(path, design(title, if passes { waterbomb } else { loose_end }))
     :ask(other) => invite(client, path, other.name)
     :drop(other) => client.delete("{path}/invitations/{other.name}")
     :agree(is_current) => approve(client, path, if is_current { version } else { version - 1 })
@@ -537,8 +559,8 @@ fn send(client: TestClient, path: Str, version: Int, action: Action) -> Reply {
 }
 
 // Most steps are by someone who may take them, so that a run gets as far as publishing.
-fn random_step(edit rng: random.Rng) -> (Person, Action) {
-  reviewer = Person.all[1 + rng.below(2)]
+fn random_step(edit rng: random.Rng, designer: Person) -> (Person, Action) {
+  reviewer = Person.all.filter(each => each != designer)[rng.below(2)]
   action: Action = match rng.below(10) {
     0 | 1 => :redraw(rng.below(2) == 0)
     2 | 3 => :ask(Person.all[rng.below(3)])
@@ -548,29 +570,55 @@ fn random_step(edit rng: random.Rng) -> (Person, Action) {
   }
 
   if rng.below(5) == 0 { return (Person.all[rng.below(3)], action) }
-  (if action is :agree(_) { reviewer } else { :ann }, action)
+  (if action is :agree(_) { reviewer } else { designer }, action)
 }
 
+fn expect_pattern(client: TestClient, who: Person, model: Model) {
+  shown = client.get(model.path)
+  expect shown.status() == if model.shows_to(who) { 200 } else { 404 }
+  if not model.shows_to(who) { return }
+  expect shown.int_at("version") == model.version
+  expect shown.json_at("creases") == json.encode(model.creases())
+  expect reviews(client, model.path) == model.reviews_shown_to(who)
+}
+
+fn expect_lists(client: TestClient, who: Person, models: [Model]) {
+  expect titles(client.get("/patterns"))
+    == models.filter(model => model.involves(who)).map(model => model.title)
+  expect titles(client.get("/published"))
+    == models.filter(model => model.is_published).map(model => model.title)
+}
+
+fn expect_pending(client: TestClient, who: Person, models: [Model]) {
+  drafts = models.filter(model => model.designer == who and not model.is_published)
+  expect awaited(client) == drafts.map(draft => (draft.title, draft.awaiting()))
+}
+
+// Two of the patterns have one designer, and each designer may review the other's.
 test "the server agrees with a plain model" {
   set_time_limit(5m)
   var rng = random.new(each(0..12))
   with_server(() => {
     clients = Person.all.map(person => member(person.name))
-    path = add_draft(clients[0])
-    var model = Model {}
-    for _ in 0..30 {
-      (who, action) = random_step(edit rng)
-      reply = send(clients[Int(who)], path, model.version, action)
-      expect reply.status() == model.apply(who, action)
+    var models = List<Model>()
+    for (designer, title) in [(Person.ann, "Crane"), (:bo, "Frog"), (:ann, "Boat")] {
+      models.push(Model { path: add_draft(clients[Int(designer)], title), title, designer })
+    }
 
-      for person in Person.all {
-        expect clients[Int(person)].get(path).status()
-          == if model.shows_to(person) { 200 } else { 404 }
-      }
+    for _ in 0..60 {
+      at = rng.below(models.size)
+      (who, action) = random_step(edit rng, models[at].designer)
+      reply = send(clients[Int(who)], models[at], action)
+      expect reply.status() == models[at].apply(who, action)
 
-      pending = Person.all.filter(each => model.invited.has(each) and not model.approved.has(each))
-      names: List<Text> = pending.map(each => "{each.name}")
-      expect awaited(clients[0]) == if model.is_published { [] } else { [("Base", names)] }
+      for person in Person.all { expect_pattern(clients[Int(person)], person, models[at]) }
+      for person in [Person.ann, :bo] { expect_pending(clients[Int(person)], person, models) }
+      expect_lists(clients[Int(who)], who, models)
+    }
+
+    for person in Person.all {
+      for model in models { expect_pattern(clients[Int(person)], person, model) }
+      expect_lists(clients[Int(person)], person, models)
     }
   })
 }
