@@ -104,5 +104,47 @@ pub Migrations is db.Schema {
       "status = 'draft' or exists (select 1 from approval where pattern_id = pattern.id)",
     ),
     db_rules.on_update("published_is_final", "pattern", "old.status = 'draft'"),
+
+    // A version number stands for one set of creases, since only the transaction that makes a
+    // version may write them. These are plain triggers, as a step of db_rules can't ask which
+    // transaction it's in. The first one overrules a statement that sets `versioned_in`.
+    db.step(
+      "record_version_transaction",
+      """
+        alter table pattern add column versioned_in xid8;
+        create function record_version_transaction() returns trigger language plpgsql as $$
+          begin
+            new.versioned_in := case when tg_op = 'INSERT' or new.version > old.version
+              then pg_current_xact_id() else old.versioned_in end;
+            return new;
+          end $$;
+        create trigger record_version_transaction before insert or update on pattern
+          for each row execute function record_version_transaction()
+        """,
+    ),
+    db.step(
+      "version_fixes_creases",
+      """
+        create function version_fixes_creases() returns trigger language plpgsql as $$
+          begin
+            if not exists (select 1 from pattern where id = coalesce(new.pattern_id, old.pattern_id)
+              and versioned_in = pg_current_xact_id())
+            then
+              raise check_violation using constraint = 'version_fixes_creases',
+                message = 'version_fixes_creases: creases can only change with a new version';
+            end if;
+            return null;
+          end $$;
+        create constraint trigger version_fixes_creases after insert or delete on crease
+          deferrable initially deferred for each row execute function version_fixes_creases()
+        """,
+    ),
+
+    // The approval's keys alone would let an edit carry it over to the new version.
+    db_rules.on_update(
+      "new_version_has_no_approval",
+      "pattern",
+      "new.version = old.version or not exists (select 1 from approval where pattern_id = new.id)",
+    ),
   ]
 }

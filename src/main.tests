@@ -658,6 +658,60 @@ test "the database refuses to change what has been approved, or to store a false
   })
 }
 
+test "the database refuses to change a draft's creases without a new version" {
+  with_server(() => {
+    ann = member("ann")
+    (path, _) = (add_draft(ann), add_draft(ann, "Other"))
+    before = ann.get(path).body
+    expect breaks("version_fixes_creases", "insert into crease values (1, 3, 0, 0, 1, 2, 'valley')")
+    expect breaks("version_fixes_creases", "delete from crease where position = 0")
+
+    // It's not enough to give another draft a new version, or to pretend to have made one.
+    expect breaks(
+      "version_fixes_creases",
+      """
+        with edited as (update pattern set version = 2 where id = 2)
+        delete from crease where pattern_id = 1
+        """,
+    )
+    expect breaks(
+      "version_fixes_creases",
+      """
+        with edited as (update pattern set versioned_in = pg_current_xact_id())
+        delete from crease where pattern_id = 1
+        """,
+    )
+    expect ann.get(path).body == before
+  })
+}
+
+test "the database refuses to carry an approval over to a new version" {
+  with_server(() => {
+    ann = member("ann")
+    path = add_draft(ann)
+    _ = approve(invited(ann, path, "bo"), path)
+    expect breaks(
+      "new_version_has_no_approval",
+      """
+        with edited as (update pattern set version = 2, title = 'Other')
+        update approval set version = 2
+        """,
+    )
+  })
+}
+
+test "a draft from before the rules on versions keeps them too, and can still be edited" {
+  steps = database.Migrations.steps[..14]
+  inserts: List<Sql> = [
+    "insert into pattern (designer, title, width, height) values ('admin', 'Old', 100, 100)",
+    "insert into crease values (1, 0, 0, 0, 100, 100, 'valley')",
+  ]
+  test_db.run(main, steps, inserts: inserts, () => {
+    expect breaks("version_fixes_creases", "delete from crease")
+    expect admin().put("/patterns/1", design("New")).int_at("version") == 2
+  })
+}
+
 test "the database refuses a published pattern that has no approval, or that changes" {
   with_server(() => {
     ann = member("ann")
