@@ -146,5 +146,39 @@ pub Migrations is db.Schema {
       "pattern",
       "new.version = old.version or not exists (select 1 from approval where pattern_id = new.id)",
     ),
+
+    // A published pattern's invitations and approvals are final too.
+    db_rules.on_insert(
+      "published_gains_no_invitation",
+      "invitation",
+      "(select status from pattern where id = new.pattern_id) = 'draft'",
+    ),
+    db_rules.on_delete(
+      "published_loses_no_invitation",
+      "invitation",
+      "(select status from pattern where id = old.pattern_id) = 'draft'",
+    ),
+    db_rules.on_insert(
+      "published_gains_no_approval",
+      "approval",
+      "(select status from pattern where id = new.pattern_id) = 'draft'",
+    ),
+    db_rules.on_delete(
+      "published_loses_no_approval",
+      "approval",
+      "(select status from pattern where id = old.pattern_id) = 'draft'",
+    ),
+
+    // An update could get round those rules, by moving a row to another pattern or person.
+    db_rules.on_update("invitations_are_only_replaced", "invitation", "false"),
+    db_rules.on_update("approvals_are_only_replaced", "approval", "false"),
+
+    // Nor can a pattern change hands, or have another take its id and start its versions again.
+    db_rules.on_update(
+      "pattern_keeps_id_and_designer",
+      "pattern",
+      "(new.id, new.designer) = (old.id, old.designer)",
+    ),
+    db_rules.on_delete("patterns_are_never_deleted", "pattern", "false"),
   ]
 }

@@ -474,6 +474,24 @@ test "when publishing races the withdrawal of its only approver, just one succee
   })
 }
 
+test "when publishing races an invitation and an approval, each is saved before it or refused" {
+  with_server(() => {
+    ann = member("ann")
+    path = add_draft(ann)
+    (bo, cy, _) = (invited(ann, path, "bo"), invited(ann, path, "cy"), member("di"))
+    _ = approve(bo, path)
+    statuses = simulate(only: [], () => tasks.map_index(3, i => match i {
+      0 => publish(ann, path).status()
+      1 => approve(cy, path).status()
+      else => invite(ann, path, "di").status()
+    }))
+
+    expect statuses[0] == 200 and statuses[1] is 204 | 409 and statuses[2] is 204 | 409
+    saved: List<(Text, Bool)> = [("bo", true), ("cy", statuses[1] == 204), ("di", false)]
+    expect reviews(ann, path) == saved.first_items(if statuses[2] == 204 { 3 } else { 2 })
+  })
+}
+
 // ## A plain model of several patterns
 
 type Person = ann | bo | cy
@@ -720,6 +738,37 @@ test "the database refuses a published pattern that has no approval, or that cha
     _ = (approve(invited(ann, path, "bo"), path), publish(ann, path))
     expect breaks("published_is_approved", "delete from invitation")
     expect breaks("published_is_final", "update pattern set status = 'draft'")
+  })
+}
+
+test "the database refuses any change to a published pattern's invitations and approvals" {
+  with_server(() => {
+    ann = member("ann")
+    (path, _, _) = (add_draft(ann), add_draft(ann, "Other"), member("ed"))
+    for name in ["bo", "cy"] { _ = approve(invited(ann, path, name), path) }
+    _ = (invited(ann, path, "di"), publish(ann, path))
+    expect breaks("published_gains_no_invitation", "insert into invitation values (1, 'ed')")
+    expect breaks("published_loses_no_invitation", "delete from invitation where reviewer = 'di'")
+    expect breaks("published_gains_no_approval", "insert into approval values (1, 'di', 1)")
+    expect breaks("published_loses_no_approval", "delete from approval where reviewer = 'cy'")
+    expect breaks(
+      "invitations_are_only_replaced",
+      "update invitation set pattern_id = 2 where reviewer = 'di'",
+    )
+    expect breaks(
+      "approvals_are_only_replaced",
+      "update approval set reviewer = 'di' where reviewer = 'cy'",
+    )
+    expect reviews(ann, path) == [("bo", true), ("cy", true), ("di", false)]
+  })
+}
+
+test "the database refuses to delete a pattern, or to give it another id or designer" {
+  with_server(() => {
+    _ = (add_draft(member("ann"), "Blank", []), member("bo"))
+    expect breaks("pattern_keeps_id_and_designer", "update pattern set designer = 'bo'")
+    expect breaks("pattern_keeps_id_and_designer", "update pattern set id = 2")
+    expect breaks("patterns_are_never_deleted", "delete from pattern")
   })
 }
 
