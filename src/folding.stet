@@ -1,7 +1,7 @@
 // Maekawa's and Kawasaki's conditions, which every vertex inside the sheet's edge has to meet.
 import math { pi }
 import ./geometry { Crease, Fold, Sheet, Vector }
-import ./vertices { Place, Ray, Vertex }
+import ./vertices { Place, Ray, Vertex, is_interior }
 
 must only panic explicitly
 
@@ -47,7 +47,7 @@ fn faults_among(sheet: Sheet, candidates: [Vertex]) -> List<Fault> {
 
 // Maekawa's comes first, since it also shows that there's an even number of angles to alternate.
 fn failed_check(rays: [Ray]) -> Failure? {
-  claim (result is none) == (meets_maekawa(rays) and meets_kawasaki(bearings_in_order(rays)))
+  claim (result is none) == (meets_maekawa(rays) and meets_kawasaki(rays))
 
   // A refusal never blames a check that the vertex passes.
   claim if result is :maekawa(mountains, valleys) {
@@ -56,7 +56,7 @@ fn failed_check(rays: [Ray]) -> Failure? {
       and valleys == count_of(:valley, rays)
   }
 
-  claim if result is :kawasaki(_) { not meets_kawasaki(bearings_in_order(rays)) }
+  claim if result is :kawasaki(_) { not meets_kawasaki(rays) }
 
   // Paper can't lie flat around a loose end, or any other odd number of creases.
   claim if rays.size % 2 == 1 { result is not none }
@@ -71,7 +71,7 @@ fn failed_check(rays: [Ray]) -> Failure? {
 }
 
 fn bearings_in_order(rays: [Ray]) -> List<Bearing> {
-  claim is_permutation(result, rays.map(ray => bearing(ray.direction)))
+  claim result == headings_around(rays)
   claim every i in 1..result.size { result[i - 1] <= result[i] }
 
   var bearings = rays.map(ray => bearing(ray.direction))
@@ -80,6 +80,12 @@ fn bearings_in_order(rays: [Ray]) -> List<Bearing> {
 }
 
 fn bearing(direction: Vector) -> Bearing {
+  claim result == heading(direction)
+
+  // Turning the x axis by the result points it along `direction`, to half a millionth of a degree.
+  // The prover can't follow trigonometry.
+  tested claim direction == Vector { x: 0, y: 0 } or points_along(result, direction)
+
   turns = F64(direction.y).atan2(F64(direction.x)) / (2.0 * pi)
   signed = (turns * F64(full_turn)).round().to_int() else panic("atan2 is from -pi to pi")
   signed.floor_mod(full_turn)
@@ -110,8 +116,8 @@ fn every_other_angle(bearings: [Bearing]) -> Int {
 
 spec fn all_are_sound(sheet: Sheet, candidates: [Vertex]) -> Bool {
   every vertex in candidates {
-    if vertex.place.is_inside(sheet) {
-      meets_maekawa(vertex.rays) and meets_kawasaki(bearings_in_order(vertex.rays))
+    if is_interior(sheet, vertex.place) {
+      meets_maekawa(vertex.rays) and meets_kawasaki(vertex.rays)
     }
   }
 }
@@ -124,19 +130,34 @@ spec fn meets_maekawa(rays: [Ray]) -> Bool {
 }
 
 // It has to hold whichever angle one starts from.
-spec fn meets_kawasaki(bearings: [Bearing]) -> Bool {
+spec fn meets_kawasaki(rays: [Ray]) -> Bool {
+  bearings = headings_around(rays)
   179_900_000 <= alternate_sum(bearings, 0, bearings.size / 2) <= 180_100_000
     and 179_900_000 <= alternate_sum(bearings, 1, bearings.size / 2) <= 180_100_000
 }
 
+spec fn headings_around(rays: [Ray]) -> [Int] { rays.map(ray => heading(ray.direction)).sorted() }
+
+// A direction's angle from the x axis, to the nearest millionth of a degree.
+spec fn heading(direction: Vector) -> Int {
+  turns = F64(direction.y).atan2(F64(direction.x)) / (2.0 * pi)
+  ((turns * 360_000_000.0).round().to_int() else 0).floor_mod(360_000_000)
+}
+
+spec fn points_along(millionths: Bearing, direction: Vector) -> Bool {
+  (x, y, angle) = (F64(direction.x), F64(direction.y), (F64(millionths) / 1e6).to_radians())
+  (ahead, aside) = (x * angle.cos() + y * angle.sin(), y * angle.cos() - x * angle.sin())
+  aside.abs() < ahead * (0.501e-6).to_radians()
+}
+
 // Adds `count` angles: the one after the crease `first`, and every other one from there.
-spec fn alternate_sum(bearings: [Bearing], first: Int, count: Int) -> Int {
+spec fn alternate_sum(bearings: [Int], first: Int, count: Int) -> Int {
   if count <= 0 { return 0 }
   alternate_sum(bearings, first, count - 1) + angle_after(bearings, first + 2 * (count - 1))
 }
 
 // The last crease's neighbor is the first, a full turn later.
-spec fn angle_after(bearings: [Bearing], at: Int) -> Int {
+spec fn angle_after(bearings: [Int], at: Int) -> Int {
   if not (0 <= at < bearings.size) { return 0 }
   next = if at + 1 < bearings.size { bearings[at + 1] } else { bearings[0] + 360_000_000 }
   next - bearings[at]

@@ -1,3 +1,4 @@
+import random
 import ./drawings { line, square }
 import ./geometry { Coordinate, Fold }
 
@@ -67,6 +68,22 @@ test "each failing vertex is named once, up to a hundred" {
   expect faults(sheet, dashes[..3]).map(fault => (fault.place.x, fault.place.y))
     == [(1, 1), (2, 1), (1, 2), (2, 2), (1, 3), (2, 3)]
   expect faults(sheet, dashes).size == 100
+}
+
+// Multiplying two directions as complex numbers adds their angles, so this needs no trigonometry.
+test "bearings add up as angles do, all the way round" {
+  for i, (x, y) in [(1, 0), (1, 1), (0, 1), (-1, 1), (-1, 0), (-1, -1), (0, -1), (1, -1)] {
+    for length in [1, 1_000_000] {
+      expect bearing(Vector { x: x * length, y: y * length }) == i * 45_000_000
+    }
+  }
+
+  var rng = random.new(1)
+  for _ in 0..5_000 {
+    [a, b] = List.filled_by(2, _ => (2 * rng.below(700) - 699, rng.below(1_401) - 700)) else never
+    [first, second, both] = [a, b, times(a, b)].map(((x, y)) => bearing(Vector { x, y })) else never
+    expect (first + second - both).floor_mod(360_000_000) is 359_999_999 | 0 | 1
+  }
 }
 
 // Reflecting in each crease in turn brings the paper back to where it began only if Kawasaki's

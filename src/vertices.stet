@@ -16,6 +16,8 @@ pub type Scale = Int where 1 <= it <= 2_000_000_000_000
 pub data Vertex { place: Place, rays: List<Ray> }
 
 pub fn Place.is_inside(self, sheet: Sheet) -> Bool {
+  claim result == is_interior(sheet, self)
+
   0 < @x < sheet.width * @scale and 0 < @y < sheet.height * @scale
 }
 
@@ -122,6 +124,13 @@ fn add_rays(edit rays: List<Ray>, crease: Crease, along: Along) {
 }
 
 // ## What the claims mean
+
+pub spec fn is_interior(sheet: Sheet, place: Place) -> Bool {
+  (right, top) = (sheet.width * place.scale, sheet.height * place.scale)
+  is_off_sheet = place.x < 0 or place.y < 0 or place.x > right or place.y > top
+  is_on_edge = place.x == 0 or place.y == 0 or place.x == right or place.y == top
+  not is_off_sheet and not is_on_edge
+}
 
 spec fn are_parallel(a: Crease, b: Crease) -> Bool {
   (a.to.x - a.from.x) * (b.to.y - b.from.y) == (a.to.y - a.from.y) * (b.to.x - b.from.x)
