@@ -37,6 +37,9 @@ pub type Flaw = off_sheet(Size) | no_length(Size) | overlap(Size, Size)
 // Overlaps are refused because a doubled crease would count twice at a vertex, and so could make
 // up the numbers for Maekawa's condition without adding an angle.
 pub fn first_flaw(sheet: Sheet, creases: [Crease]) -> Flaw? {
+  claim (result is none)
+    == (is_drawing(creases) and every crease in creases { is_on(sheet, crease) })
+
   for at, crease in creases {
     if not (sheet.holds(crease.from) and sheet.holds(crease.to)) { return :off_sheet(at) }
     if crease.from == crease.to { return :no_length(at) }
@@ -52,6 +55,8 @@ fn Sheet.holds(self, point: Point) -> Bool { point.x <= @width and point.y <= @h
 
 // Whether the two share more than a point.
 fn overlap(a: Crease, b: Crease) -> Bool {
+  claim result == share_a_stretch(a, b)
+
   is_one_line =
     cross(a.direction(), b.direction()) == 0 and cross(a.direction(), a.from.toward(b.from)) == 0
   is_one_line
@@ -61,4 +66,36 @@ fn overlap(a: Crease, b: Crease) -> Bool {
 
 fn ranges_overlap(a_from: Int, a_to: Int, b_from: Int, b_to: Int) -> Bool {
   max(min(a_from, a_to), min(b_from, b_to)) < min(max(a_from, a_to), max(b_from, b_to))
+}
+
+// ## What the claims mean
+
+// What finding the vertices relies on.
+pub spec fn is_drawing(creases: [Crease]) -> Bool {
+  every at in 0..creases.size {
+    creases[at].from != creases[at].to
+      and every earlier in 0..at { not share_a_stretch(creases[at], creases[earlier]) }
+  }
+}
+
+// They're on one line, and neither ends before the other begins.
+pub spec fn share_a_stretch(a: Crease, b: Crease) -> Bool {
+  is_in_line(a, b.from)
+    and is_in_line(a, b.to)
+    and not (are_apart(a.from.x, a.to.x, b.from.x, b.to.x)
+      and are_apart(a.from.y, a.to.y, b.from.y, b.to.y))
+}
+
+pub spec fn is_in_line(crease: Crease, point: Point) -> Bool {
+  Crease { from, to, .. } = crease
+  (to.x - from.x) * (point.y - from.y) == (to.y - from.y) * (point.x - from.x)
+}
+
+// Whether the ranges from a to b and from c to d have at most one number in common.
+pub spec fn are_apart(a: Int, b: Int, c: Int, d: Int) -> Bool {
+  a == b or c == d or max(a, b) <= min(c, d) or max(c, d) <= min(a, b)
+}
+
+spec fn is_on(sheet: Sheet, crease: Crease) -> Bool {
+  max(crease.from.x, crease.to.x) <= sheet.width and max(crease.from.y, crease.to.y) <= sheet.height
 }

@@ -78,6 +78,8 @@ fn edit_pattern(designer: Designer, edit tx: Tx, design: Design) -> Pattern {
 }
 
 fn refuse_flaws(design: Design) {
+  claim if succeeds { geometry.is_drawing(design.creases) }
+
   flaw = geometry.first_flaw(design.sheet, design.creases) else return
   fail match flaw {
     :off_sheet(at) => error.bad_request("creases[{at}] leaves the sheet", code: "off_sheet")
@@ -107,6 +109,9 @@ pub fn load_creases(edit tx: Tx, rows: sql.Rows<access.Creases>) -> List<Crease>
 }
 
 fn insert_creases(edit tx: Tx, draft: OwnDraft, creases: [Crease]) {
+  // The claims on the folding checks only cover such creases.
+  proved require geometry.is_drawing(creases)
+
   rows = List.filled_by(creases.size, position => {
     Crease { from, to, fold } = creases[position]
     CreaseRow {
