@@ -1,6 +1,8 @@
 // Finds the points where creases end, touch or cross, and the creases that leave each of them. A
 // crease that passes through a vertex leaves it twice, once in each direction.
-import ./geometry { Crease, Fold, Point, Sheet, Vector, cross }
+part proofs/meeting
+
+import ./geometry { Crease, Fold, Point, Sheet, Vector, cross, share_a_stretch }
 
 must only panic explicitly
 
@@ -76,6 +78,16 @@ fn meeting(a: Crease, b: Crease) -> (Along, Along)? {
     crossing_is_within_both(a, on_a, b, on_b)
   }
 
+  // Any point that they share is the one that's found, even if they're parallel.
+  claim every place: Place {
+    if can_both_be_drawn(a, b) and lies_on(a, place) and lies_on(b, place) {
+      result is some((on_a, _)) and is_at(a, on_a, place)
+    }
+  } by {
+    parallels_share_only_an_end(a, b, place)
+    crossing_is_at_fractions(a, b, place)
+  }
+
   turn = cross(a.direction(), b.direction())
 
   // Parallel creases don't overlap, so they can only meet end to end.
@@ -132,6 +144,30 @@ pub spec fn is_interior(sheet: Sheet, place: Place) -> Bool {
   not is_off_sheet and not is_on_edge
 }
 
+// It's on the crease's line, and between its ends.
+pub spec fn lies_on(crease: Crease, place: Place) -> Bool {
+  (Crease { from, to, .. }, Place { x, y, scale }) = (crease, place)
+  (x - from.x * scale) * (to.y - from.y) == (y - from.y * scale) * (to.x - from.x)
+    and is_between(x, from.x * scale, to.x * scale)
+    and is_between(y, from.y * scale, to.y * scale)
+}
+
+spec fn is_between(n: Int, a: Int, b: Int) -> Bool { a <= n <= b or b <= n <= a }
+
+spec fn is_point(place: Place, point: Point) -> Bool {
+  place.x == point.x * place.scale and place.y == point.y * place.scale
+}
+
+spec fn can_both_be_drawn(a: Crease, b: Crease) -> Bool {
+  a.from != a.to and b.from != b.to and not (share_a_stretch(a, b) and share_a_stretch(b, a))
+}
+
+// The place is so far along the crease.
+spec fn is_at(crease: Crease, along: Along, place: Place) -> Bool {
+  between(crease.from.x, crease.to.x, along) * place.scale == place.x * along.whole
+    and between(crease.from.y, crease.to.y, along) * place.scale == place.y * along.whole
+}
+
 spec fn are_parallel(a: Crease, b: Crease) -> Bool {
   (a.to.x - a.from.x) * (b.to.y - b.from.y) == (a.to.y - a.from.y) * (b.to.x - b.from.x)
 }
@@ -145,26 +181,3 @@ spec fn is_same_point(a: Crease, on_a: Along, b: Crease, on_b: Along) -> Bool {
 spec fn between(from: Int, to: Int, along: Along) -> Int {
   from * (along.whole - along.part) + to * along.part
 }
-
-// If two creases share a point, Cramer's rule finds how far along each of them it is.
-proof fn crossing_is_within_both(a: Crease, on_a: Along, b: Crease, on_b: Along) {
-  spec turn = cross(a.direction(), b.direction())
-  spec above_a = cross(a.from.toward(b.from), b.direction())
-  spec above_b = cross(a.from.toward(b.from), a.direction())
-  claim if is_same_point(a, on_a, b, on_b) { is_within(above_a, turn) and is_within(above_b, turn) }
-
-  if is_same_point(a, on_a, b, on_b) {
-    // Crossing the point's two equations with one direction leaves only the other's fraction.
-    prove (above_a * on_a.whole - turn * on_a.part) * on_b.whole == 0
-    prove (above_b * on_b.whole - turn * on_b.part) * on_a.whole == 0
-    same_ratio_is_within(above_a, turn, on_a, on_b.whole)
-    same_ratio_is_within(above_b, turn, on_b, on_a.whole)
-  }
-}
-
-proof fn same_ratio_is_within(above: Int, below: Int, along: Along, factor: Scale) {
-  require (above * along.whole - below * along.part) * factor == 0
-  claim is_within(above, below)
-}
-
-spec fn is_within(above: Int, below: Int) -> Bool { 0 <= above <= below or below <= above <= 0 }
