@@ -1,8 +1,8 @@
 // Finds the points where creases end, touch or cross, and the creases that leave each of them. A
 // crease that passes through a vertex leaves it twice, once in each direction.
-part proofs/meeting
+part proofs/fractions, proofs/meeting, proofs/gathering
 
-import ./geometry { Crease, Fold, Point, Sheet, Vector, cross, share_a_stretch }
+import ./geometry { Crease, Fold, Point, Sheet, Vector, cross, is_drawing, share_a_stretch }
 
 must only panic explicitly
 
@@ -29,17 +29,18 @@ pub fn Place.is_inside(self, sheet: Sheet) -> Bool {
 // The creases must have no flaw (see `geometry.first_flaw`).
 pub fn first_met_on(creases: [Crease], at: Size) -> List<Vertex> {
   require at < creases.size
+  claim if is_drawing(creases) { are_first_met_on(creases, at, result) }
 
   crease = creases[at]
-  var met = Map.of_pairs([(at_start, List<Ray>()), (at_end, List<Ray>())])
-  for other in creases[at + 1..] {
-    if meeting(crease, other) is some((here, there)) {
-      add_rays(edit met.get_or_insert(here.reduced(), []), other, there)
-    }
-  }
-
-  for earlier in creases[..at] {
-    if meeting(crease, earlier) is some((here, _)) { _ = met.swap_remove(here.reduced()) }
+  var met = stops_on(crease, creases[at + 1..])
+  spec all_stops = met
+  drop_shared(edit met, crease, creases[..at])
+  spec stops = met
+  prove every key: Along {
+    if is_drawing(creases) { has_own_stop(stops, creases, at, key) }
+  } by {
+    drawing_fits(creases, at)
+    kept_stop_is_own(all_stops, stops, creases, at, key)
   }
 
   var vertices = List<Vertex>()
@@ -49,7 +50,78 @@ pub fn first_met_on(creases: [Crease], at: Size) -> List<Vertex> {
     vertices.push(Vertex { place: place_on(crease, along), rays })
   }
 
+  prove vertices.size == stops.size
+  prove every i in 0..vertices.size {
+    is_made_from(vertices[i], crease, stops.entry_list()[i].key, stops.entry_list()[i].value)
+  }
+
+  prove if is_drawing(creases) { are_first_met_on(creases, at, vertices) } by {
+    stops_are_the_vertices(creases, at, stops, vertices)
+  }
+
   vertices
+}
+
+// Points along a crease, each with the rays that other creases have there.
+type Stops = Map<Along, List<Ray>>
+
+// The crease's ends, and each point where one of the others meets it.
+fn stops_on(crease: Crease, others: [Crease]) -> Stops {
+  claim if fits_among(crease, others) {
+    every key: Along { has_right_stop(result, crease, others, key) }
+  }
+
+  var met = Map.of_pairs([(at_start, List<Ray>()), (at_end, List<Ray>())])
+  prove every key: Along {
+    if fits_among(crease, others) { has_right_stop(met, crease, others[..0], key) }
+  } by {
+    ends_are_stops(crease, key)
+  }
+
+  for done, other in others {
+    invariant if fits_among(crease, others) {
+      every key: Along { has_right_stop(met, crease, others[..done], key) }
+    }
+
+    if meeting(crease, other) is some((here, there)) {
+      add_rays(edit met.get_or_insert(here.reduced(), []), other, there)
+    }
+
+    prove every key: Along {
+      if fits_among(crease, others) { has_right_stop(met, crease, others[..done + 1], key) }
+    } by {
+      meeting_finds_key(crease, other, key)
+      one_more_crease(others, done, place_on(crease, key))
+    }
+  }
+
+  met
+}
+
+// Removes the stops that lie on any of the others.
+fn drop_shared(edit met: Stops, crease: Crease, others: [Crease]) {
+  claim every key: Along {
+    if fits_among(crease, others) { is_kept_unless_shared(old met, met, crease, others, key) }
+  }
+
+  for done, other in others {
+    invariant every key: Along {
+      if fits_among(crease, others) {
+        is_kept_unless_shared(old met, met, crease, others[..done], key)
+      }
+    }
+
+    if meeting(crease, other) is some((here, _)) { _ = met.swap_remove(here.reduced()) }
+
+    prove every key: Along {
+      if fits_among(crease, others) {
+        is_kept_unless_shared(old met, met, crease, others[..done + 1], key)
+      }
+    } by {
+      meeting_finds_key(crease, other, key)
+      one_more_crease(others, done, place_on(crease, key))
+    }
+  }
 }
 
 // How far along a crease something is, as a fraction of its length.
@@ -125,6 +197,8 @@ fn place_on(crease: Crease, along: Along) -> Place {
 }
 
 fn add_rays(edit rays: List<Ray>, crease: Crease, along: Along) {
+  claim rays == old rays + rays_from(crease, along)
+
   fold = crease.fold
   if along.part < along.whole {
     rays.push(Ray { direction: crease.from.toward(crease.to), fold })
@@ -144,8 +218,83 @@ pub spec fn is_interior(sheet: Sheet, place: Place) -> Bool {
   not is_off_sheet and not is_on_edge
 }
 
+// A crease ends there, or two creases pass through it.
+pub spec fn is_vertex(creases: [Crease], place: Place) -> Bool {
+  any at in 0..creases.size {
+    is_end(creases[at], place)
+      or (lies_on(creases[at], place) and lies_on_any(creases[at + 1..], place))
+  }
+}
+
+pub spec fn rays_at(creases: [Crease], place: Place) -> [Ray] {
+  creases.flat_map(crease => rays_of(crease, place))
+}
+
+// From a point on a crease, a ray goes toward each end that's somewhere else.
+spec fn rays_of(crease: Crease, place: Place) -> [Ray] {
+  opaque
+
+  if not lies_on(crease, place) { return [] }
+  Crease { from, to, fold } = crease
+  onward = Ray { direction: Vector { x: to.x - from.x, y: to.y - from.y }, fold }
+  back = Ray { direction: Vector { x: from.x - to.x, y: from.y - to.y }, fold }
+  if is_point(place, from) {
+    [onward]
+  } else if is_point(place, to) {
+    [back]
+  } else {
+    [onward, back]
+  }
+}
+
+// `found` has each vertex whose first crease is `creases[at]`, once and with all its rays, and
+// nothing else.
+pub spec fn are_first_met_on(creases: [Crease], at: Int, found: [Vertex]) -> Bool {
+  opaque
+
+  is_right = every vertex in found {
+    is_vertex(creases, vertex.place)
+      and is_first_through(creases, at, vertex.place)
+      and is_permutation(vertex.rays, rays_at(creases, vertex.place))
+  }
+
+  is_complete = every place: Place {
+    if is_vertex(creases, place) and is_first_through(creases, at, place) {
+      any vertex in found { is_same_place(vertex.place, place) }
+    }
+  }
+
+  has_no_repeat = every j in 0..found.size {
+    every i in 0..j { not is_same_place(found[i].place, found[j].place) }
+  }
+
+  is_right and is_complete and has_no_repeat
+}
+
+pub spec fn is_first_through(creases: [Crease], at: Int, place: Place) -> Bool {
+  0 <= at < creases.size and lies_on(creases[at], place) and not lies_on_any(creases[..at], place)
+}
+
+pub spec fn is_same_place(a: Place, b: Place) -> Bool {
+  opaque
+
+  a.x * b.scale == b.x * a.scale and a.y * b.scale == b.y * a.scale
+}
+
+spec fn lies_on_any(creases: [Crease], place: Place) -> Bool {
+  any crease in creases { lies_on(crease, place) }
+}
+
+spec fn is_end(crease: Crease, place: Place) -> Bool {
+  opaque
+
+  is_point(place, crease.from) or is_point(place, crease.to)
+}
+
 // It's on the crease's line, and between its ends.
 pub spec fn lies_on(crease: Crease, place: Place) -> Bool {
+  opaque
+
   (Crease { from, to, .. }, Place { x, y, scale }) = (crease, place)
   (x - from.x * scale) * (to.y - from.y) == (y - from.y * scale) * (to.x - from.x)
     and is_between(x, from.x * scale, to.x * scale)
@@ -164,6 +313,8 @@ spec fn can_both_be_drawn(a: Crease, b: Crease) -> Bool {
 
 // The place is so far along the crease.
 spec fn is_at(crease: Crease, along: Along, place: Place) -> Bool {
+  opaque
+
   between(crease.from.x, crease.to.x, along) * place.scale == place.x * along.whole
     and between(crease.from.y, crease.to.y, along) * place.scale == place.y * along.whole
 }
