@@ -1,7 +1,9 @@
 // Maekawa's and Kawasaki's conditions, which every vertex inside the sheet's edge has to meet.
+part proofs/faults
+
 import math { pi }
-import ./geometry { Crease, Fold, Sheet, Vector }
-import ./vertices { Place, Ray, Vertex, is_interior }
+import ./geometry { Crease, Fold, Sheet, Vector, is_drawing }
+import ./vertices { Place, Ray, Vertex, is_interior, is_same_place, is_vertex, rays_at }
 
 must only panic explicitly
 
@@ -21,23 +23,33 @@ pub data Fault { place: Place, failure: Failure }
 const max_faults = 100
 
 pub fn faults(sheet: Sheet, creases: [Crease]) -> List<Fault> {
-  claim result.is_empty()
-    == every at in 0..creases.size { all_are_sound(sheet, vertices.first_met_on(creases, at)) }
+  claim if is_drawing(creases) { result.is_empty() == is_sound(sheet, creases) }
+  claim if is_drawing(creases) { is_true_report(sheet, creases, result) }
 
   var found = List<Fault>()
   for at in 0..creases.size {
-    invariant found.is_empty()
-      == every done in 0..at { all_are_sound(sheet, vertices.first_met_on(creases, done)) }
+    invariant found.size < max_faults
+    invariant if is_drawing(creases) { reports_up_to(sheet, creases, at, found) }
 
-    found.append(faults_among(sheet, vertices.first_met_on(creases, at)))
-    if found.size >= max_faults { return found.first_items(max_faults) }
+    candidates = vertices.first_met_on(creases, at)
+    more = faults_among(sheet, candidates)
+    prove if is_drawing(creases) { reports_up_to(sheet, creases, at + 1, found + more) } by {
+      report_grows(sheet, creases, at, found, candidates, more)
+    }
+
+    found.append(more)
+    if found.size >= max_faults {
+      proof report_is_true(sheet, creases, at + 1, found, found[..100])
+      return found.first_items(max_faults)
+    }
   }
 
+  proof report_is_true(sheet, creases, creases.size, found, found)
   found
 }
 
 fn faults_among(sheet: Sheet, candidates: [Vertex]) -> List<Fault> {
-  claim result.is_empty() == all_are_sound(sheet, candidates)
+  claim are_faults_among(sheet, candidates, result)
 
   candidates.filter_map(vertex => {
     if not vertex.place.is_inside(sheet) { return none }
@@ -47,16 +59,8 @@ fn faults_among(sheet: Sheet, candidates: [Vertex]) -> List<Fault> {
 
 // Maekawa's comes first, since it also shows that there's an even number of angles to alternate.
 fn failed_check(rays: [Ray]) -> Failure? {
-  claim (result is none) == (meets_maekawa(rays) and meets_kawasaki(rays))
-
-  // A refusal never blames a check that the vertex passes.
-  claim if result is :maekawa(mountains, valleys) {
-    not meets_maekawa(rays)
-      and mountains == count_of(:mountain, rays)
-      and valleys == count_of(:valley, rays)
-  }
-
-  claim if result is :kawasaki(_) { not meets_kawasaki(rays) }
+  claim (result is none) == meets_both(rays)
+  claim if result is some(failure) { is_true_of(rays, failure) }
 
   // Paper can't lie flat around a loose end, or any other odd number of creases.
   claim if rays.size % 2 == 1 { result is not none }
@@ -114,12 +118,61 @@ fn every_other_angle(bearings: [Bearing]) -> Int {
 
 // ## The two conditions, in the spec's words
 
-spec fn all_are_sound(sheet: Sheet, candidates: [Vertex]) -> Bool {
-  every vertex in candidates {
-    if is_interior(sheet, vertex.place) {
-      meets_maekawa(vertex.rays) and meets_kawasaki(vertex.rays)
-    }
+// Every vertex inside the sheet's edge meets both conditions.
+pub spec fn is_sound(sheet: Sheet, creases: [Crease]) -> Bool {
+  every place: Place { not is_faulty(sheet, creases, place) }
+}
+
+spec fn is_faulty(sheet: Sheet, creases: [Crease], place: Place) -> Bool {
+  is_vertex(creases, place)
+    and is_interior(sheet, place)
+    and not meets_both(rays_at(creases, place))
+}
+
+// It names only faulty vertices, each once and truly, and leaves one out only if it has 100 others.
+pub spec fn is_true_report(sheet: Sheet, creases: [Crease], report: [Fault]) -> Bool {
+  is_complete = every place: Place {
+    if is_faulty(sheet, creases, place) { names(report, place) }
   }
+
+  report.all(fault => is_true_fault(sheet, creases, fault))
+    and has_no_repeat(report)
+    and (report.size == 100 or (report.size < 100 and is_complete))
+}
+
+spec fn is_true_fault(sheet: Sheet, creases: [Crease], fault: Fault) -> Bool {
+  is_faulty(sheet, creases, fault.place)
+    and is_true_of(rays_at(creases, fault.place), fault.failure)
+}
+
+spec fn names(report: [Fault], place: Place) -> Bool {
+  any fault in report { is_same_place(fault.place, place) }
+}
+
+spec fn has_no_repeat(report: [Fault]) -> Bool {
+  every j in 0..report.size {
+    every i in 0..j { not is_same_place(report[i].place, report[j].place) }
+  }
+}
+
+// A refusal never blames a check that the vertex passes, and its numbers are the vertex's own.
+spec fn is_true_of(rays: [Ray], failure: Failure) -> Bool {
+  opaque
+
+  match failure {
+    :maekawa(mountains, valleys) => not meets_maekawa(rays)
+      and mountains == count_of(:mountain, rays)
+      and valleys == count_of(:valley, rays)
+    :kawasaki(total) => meets_maekawa(rays)
+      and not meets_kawasaki(rays)
+      and total == alternate_sum(headings_around(rays), 0, rays.size / 2)
+  }
+}
+
+spec fn meets_both(rays: [Ray]) -> Bool {
+  opaque
+
+  meets_maekawa(rays) and meets_kawasaki(rays)
 }
 
 spec fn count_of(fold: Fold, rays: [Ray]) -> Int { rays.count(ray => ray.fold == fold) }
@@ -136,7 +189,10 @@ spec fn meets_kawasaki(rays: [Ray]) -> Bool {
     and 179_900_000 <= alternate_sum(bearings, 1, bearings.size / 2) <= 180_100_000
 }
 
-spec fn headings_around(rays: [Ray]) -> [Int] { rays.map(ray => heading(ray.direction)).sorted() }
+spec fn headings_around(rays: [Ray]) -> [Int] {
+  if rays.size > Size.max_items() { return [] }  // No real list is this long.
+  rays.map(ray => heading(ray.direction)).sorted()
+}
 
 // A direction's angle from the x axis, to the nearest millionth of a degree.
 spec fn heading(direction: Vector) -> Int {

@@ -68,6 +68,8 @@ test "each failing vertex is named once, up to a hundred" {
   expect faults(sheet, dashes[..3]).map(fault => (fault.place.x, fault.place.y))
     == [(1, 1), (2, 1), (1, 2), (2, 2), (1, 3), (2, 3)]
   expect faults(sheet, dashes).size == 100
+  expect faults(sheet, dashes[..50]).map(fault => (fault.place.x, fault.place.y))
+    == List.filled_by(100, i => (i % 2 + 1, i / 2 + 1))
 }
 
 // Multiplying two directions as complex numbers adds their angles, so this needs no trigonometry.

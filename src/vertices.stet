@@ -281,7 +281,7 @@ pub spec fn is_same_place(a: Place, b: Place) -> Bool {
   a.x * b.scale == b.x * a.scale and a.y * b.scale == b.y * a.scale
 }
 
-spec fn lies_on_any(creases: [Crease], place: Place) -> Bool {
+pub spec fn lies_on_any(creases: [Crease], place: Place) -> Bool {
   any crease in creases { lies_on(crease, place) }
 }
 

@@ -156,6 +156,16 @@ proof fn scale_is_ignored(crease: Crease, a: Place, b: Place) {
   prove (off_a == 0) == (off_b == 0)
 }
 
+pub proof fn same_interior(sheet: Sheet, a: Place, b: Place) {
+  require is_same_place(a, b)
+  claim is_interior(sheet, a) == is_interior(sheet, b)
+
+  same_side(a.x, a.scale, b.x, b.scale, 0)
+  same_side(a.x, a.scale, b.x, b.scale, sheet.width)
+  same_side(a.y, a.scale, b.y, b.scale, 0)
+  same_side(a.y, a.scale, b.y, b.scale, sheet.height)
+}
+
 proof fn same_side(a: Int, a_scale: Scale, b: Int, b_scale: Scale, mark: Int) {
   require a * b_scale == b * a_scale
   claim (a < mark * a_scale) == (b < mark * b_scale)

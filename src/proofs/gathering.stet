@@ -265,3 +265,13 @@ pub proof fn same_vertex(creases: [Crease], at: Int, a: Place, b: Place) {
     scale_is_ignored(crease, a, b)
   }
 }
+
+pub proof fn vertex_lies_on_a_crease(creases: [Crease], place: Place) {
+  claim if is_vertex(creases, place) { lies_on_any(creases, place) }
+
+  prove every crease in creases {
+    if is_end(crease, place) { lies_on(crease, place) }
+  } by {
+    end_lies_on(crease, place)
+  }
+}
