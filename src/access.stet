@@ -151,7 +151,7 @@ fn creases_of(pattern: Pattern) -> sql.Writable<Creases, sql.Everyone> {
 
 // ## Designers
 
-pub check Designer { pattern: Pattern }
+pub check Designer { pub readonly pattern: Pattern }
 
 pub Designer is verbs.Caller<Text> {
   checks = ["sees the pattern", "designer"]

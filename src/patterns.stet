@@ -2,14 +2,14 @@
 import error
 import format
 import json { Json }
-import sql { Row }
 import server/db { Page, Tx }
 import server/http { Created, SignedIn }
 import server/owned
 import server/row
 import server/verbs { Verbs }
 import ./access { Designer, OwnDraft, Pattern, Viewer }
-import ./geometry { Coordinate, Crease, Fold, Point, Sheet }
+import ./crease_rows
+import ./geometry { Crease, Sheet }
 
 pub fn add_routes(edit router: http.Router<Text>) {
   router.read("GET /patterns", list_patterns)
@@ -39,7 +39,10 @@ fn list_published(_: SignedIn<Text>, paging: Paging) -> Page<Pattern> {
 data Detail is Json { pattern: format.Flat<Pattern>, creases: List<Crease> }
 
 fn show_pattern(viewer: Viewer, edit tx: Tx) -> Detail {
-  Detail { pattern: format.Flat(viewer.pattern), creases: load_creases(edit tx, viewer.creases()) }
+  Detail {
+    pattern: format.Flat(viewer.pattern),
+    creases: crease_rows.load(edit tx, viewer.creases()),
+  }
 }
 
 // ## Saving
@@ -55,7 +58,7 @@ data Design is Json { title: Title, sheet: Sheet, creases: CreaseList }
 fn add_pattern(caller: SignedIn<Text>, edit tx: Tx, design: Design) -> Created<Pattern> {
   refuse_flaws(design)
   draft = access.add_draft(edit tx, caller, design.title, design.sheet)
-  insert_creases(edit tx, draft, design.creases)
+  crease_rows.insert(edit tx, draft, design.creases)
   Created(draft.pattern)
 }
 
@@ -73,7 +76,7 @@ fn edit_pattern(designer: Designer, edit tx: Tx, design: Design) -> Pattern {
     where id = {draft.pattern.id} returning *
     """))
   tx.execute("delete from {draft.creases()} where pattern_id = {draft.pattern.id}")
-  insert_creases(edit tx, draft, design.creases)
+  crease_rows.insert(edit tx, draft, design.creases)
   edited
 }
 
@@ -86,44 +89,4 @@ fn refuse_flaws(design: Design) {
     :no_length(at) => error.bad_request("creases[{at}] ends where it starts", code: "no_length")
     :overlap(a, b) => error.bad_request("creases[{a}] and creases[{b}] overlap", code: "overlap")
   }
-}
-
-// ## Creases as rows
-
-data CreaseRow is Row {
-  pattern_id: Int,
-  position: Int,
-  from_x: Coordinate,
-  from_y: Coordinate,
-  to_x: Coordinate,
-  to_y: Coordinate,
-  fold: Fold,
-}
-
-pub fn load_creases(edit tx: Tx, rows: sql.Rows<access.Creases>) -> List<Crease> {
-  tx.all<CreaseRow>("select * from {rows} order by position").map(saved => Crease {
-    from: Point { x: saved.from_x, y: saved.from_y },
-    to: Point { x: saved.to_x, y: saved.to_y },
-    fold: saved.fold,
-  })
-}
-
-fn insert_creases(edit tx: Tx, draft: OwnDraft, creases: [Crease]) {
-  // The claims on the folding checks only cover such creases.
-  proved require geometry.is_drawing(creases)
-
-  rows = List.filled_by(creases.size, position => {
-    Crease { from, to, fold } = creases[position]
-    CreaseRow {
-      pattern_id: draft.pattern.id.value,
-      position,
-      from_x: from.x,
-      from_y: from.y,
-      to_x: to.x,
-      to_y: to.y,
-      fold,
-    }
-  })
-
-  _ = tx.insert_all(draft.creases(), rows)
 }

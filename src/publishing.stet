@@ -5,39 +5,62 @@ import server/db { Tx }
 import server/http
 import server/verbs { Verbs }
 import ./access { Designer, OwnDraft, Pattern }
+import ./crease_rows { StoredDraft }
 import ./folding { Fault }
-import ./patterns
+import ./geometry { is_drawing }
 
 pub fn add_routes(edit router: http.Router<Text>) {
   router.change_after("POST /patterns/:id/publish", check_folding, publish)
 }
 
 // What the folding checks found in one version of a draft.
-data Findings { version: Int, faults: List<Fault> }
+type Findings { checked: StoredDraft, faults: List<Fault> }
+  claim if is_drawing(@checked.creases) {
+    @faults.is_empty() == folding.is_sound(@checked.pattern.sheet, @checked.creases)
+      and folding.is_true_report(@checked.pattern.sheet, @checked.creases, @faults)
+  }
 
 // A dense pattern takes seconds to check, so this runs before the transaction, and lets other
 // requests take turns with it.
 fn check_folding(designer: Designer, take _key: http.CallKey, request: http.Request) -> Findings {
+  claim if succeeds { result.checked.pattern == designer.pattern }
+  claim if fails {
+    designer.pattern.status is :published or db.snapshot failed _ or http.Request.compute failed _
+  }
+
   draft = designer.draft()
-  Pattern { version, sheet, .. } = draft.pattern
-  creases = db.snapshot(tx => patterns.load_creases(edit tx, draft.creases().read_only()))
-  Findings { version, faults: request.compute(() => folding.faults(sheet, creases)) }
+  checked = db.snapshot(tx => crease_rows.load_draft(edit tx, draft))
+  faults = request.compute(() => folding.faults(checked.pattern.sheet, checked.creases))
+  Findings { checked, faults }
 }
 
 // Faults are reported even without an approval, so a designer can mend them before asking for one.
 fn publish(designer: Designer, edit tx: Tx, findings: Findings) -> Verdict {
+  spec checked = findings.checked
+  spec is_current_draft = checked.pattern == designer.pattern and designer.pattern.status is :draft
   claim before mark_published(_, published) {
     findings.faults.is_empty()
-      and findings.version == published.pattern.version
+      and published.pattern == checked.pattern
       and published.pattern.status is :draft
       and OwnDraft.has_approval(self: published) returned true
   }
 
-  // A draft that's approved and has no faults isn't refused for folding.
+  claim before mark_published(_, published) {
+    if is_drawing(checked.creases) { folding.is_sound(published.pattern.sheet, checked.creases) }
+  }
+
+  // A sound draft is published, unless the database reports no approval, or fails.
+  claim before OwnDraft.has_approval(asked, _) { asked.pattern == designer.pattern }
+  claim if is_current_draft and findings.faults.is_empty() {
+    (succeeds and mark_published returned _)
+      or OwnDraft.has_approval returned false
+      or OwnDraft.has_approval failed _
+  }
+
   claim if succeeds { (result is :published(_)) == findings.faults.is_empty() }
 
   draft = designer.draft()
-  if findings.version != draft.pattern.version {
+  if findings.checked.pattern != draft.pattern {
     fail error.conflict("the draft was edited while it was being checked", code: "not_current")
   }
 
