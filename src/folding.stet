@@ -14,9 +14,10 @@ const tolerance = degree / 10
 
 // How far round from the x axis a direction is.
 type Bearing = Int where 0 <= it < full_turn
+pub type Angle = Int where 0 <= it <= full_turn
 
 // `total` is the sum of every other angle.
-pub type Failure = maekawa(mountains: Size, valleys: Size) | kawasaki(total: Int)
+pub type Failure = maekawa(mountains: Size, valleys: Size) | kawasaki(total: Angle)
 pub data Fault { place: Place, failure: Failure }
 
 // A refusal names no more vertices than this, since a pattern can have millions.

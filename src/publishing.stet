@@ -8,6 +8,7 @@ import ./access { Designer, OwnDraft, Pattern }
 import ./crease_rows { StoredDraft }
 import ./folding { Fault }
 import ./geometry { is_drawing }
+import ./vertices { Place, Scale }
 
 pub fn add_routes(edit router: http.Router<Text>) {
   router.change_after("POST /patterns/:id/publish", check_folding, publish)
@@ -55,6 +56,16 @@ fn publish(designer: Designer, edit tx: Tx, findings: Findings) -> Verdict {
     (succeeds and mark_published returned _)
       or OwnDraft.has_approval returned false
       or OwnDraft.has_approval failed _
+  }
+
+  // A current draft that has faults is refused with each of them.
+  claim if is_current_draft and not findings.faults.is_empty() {
+    succeeds
+      and result is :refused(views)
+      and views.size == findings.faults.size
+      and if is_drawing(checked.creases) {
+        every i in 0..views.size { describes(views[i], findings.faults[i]) }
+      }
   }
 
   claim if succeeds { (result is :published(_)) == findings.faults.is_empty() }
@@ -111,14 +122,48 @@ data FaultView is Json {
 }
 
 fn describe(fault: Fault) -> FaultView {
-  scale = F64(fault.place.scale)
-  vertex = Position { x: F64(fault.place.x) / scale, y: F64(fault.place.y) / scale }
+  claim if is_in_range(fault.place.x) and is_in_range(fault.place.y) { describes(result, fault) }
+
+  Place { x, y, scale } = fault.place
+  vertex = Position { x: ratio(x, scale), y: ratio(y, scale) }
   match fault.failure {
     :maekawa(mountains, valleys) => FaultView { vertex, check: :maekawa, mountains, valleys }
     :kawasaki(total) => FaultView {
       vertex,
       check: :kawasaki,
-      degrees: F64(total) / F64(folding.degree),
+      degrees: ratio(total, folding.degree),
     }
   }
 }
+
+fn ratio(above: Int, below: Scale) -> F64 {
+  claim if is_in_range(above) { is_ratio(result, above, below) }
+
+  F64(above) / F64(below)
+}
+
+// ## What the claims mean
+
+spec fn describes(view: FaultView, fault: Fault) -> Bool {
+  is_ratio(view.vertex.x, fault.place.x, fault.place.scale)
+    and is_ratio(view.vertex.y, fault.place.y, fault.place.scale)
+    and match fault.failure {
+      :maekawa(mountains, valleys) => view.check is :maekawa
+        and view.mountains == mountains
+        and view.valleys == valleys
+        and view.degrees is none
+      :kawasaki(total) => view.check is :kawasaki
+        and view.mountains is none
+        and view.valleys is none
+        and view.degrees is some(degrees)
+        and is_ratio(degrees, total, 1_000_000)
+    }
+}
+
+// `value` is `above / below`, to 14 digits.
+spec fn is_ratio(value: F64, above: Int, below: Int) -> Bool {
+  (value * F64(below) - F64(above)).abs() <= F64(above) * 1e-14 + 1e-14
+}
+
+// This covers any point of the largest sheet, at the largest scale.
+spec fn is_in_range(n: Int) -> Bool { 0 <= n <= 2_000_000_000_000_000_000 }
