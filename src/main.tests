@@ -8,6 +8,7 @@ import server/access_test { Customer }
 import server/db { Db, Schema }
 import server/scenarios { Reply, TestClient, anonymous, as_user, kill, start }
 import server/test_db
+import server/two_worlds
 import ./drawings { line, square }
 import ./geometry { Crease }
 
@@ -796,8 +797,83 @@ test "each route keeps studios apart" {
   set_time_limit(5m)
   access_test.run(with_server, set_up_studio, [
     :shared_input("POST /patterns/:id/invitations", "reviewer"),  // Anyone may be invited.
-    :shared_reply("GET /published"),
+    :shared_reply("GET /published"),                              // The next test searches it.
     :grants_access("POST /patterns/:id/publish"),
     :untested("/accounts/*"),  // Only the admin can call these.
   ])
+}
+
+fn with_a_published_pattern(scene: fn()) {
+  with_server(() => {
+    ann = member("ann")
+    path = add_draft(ann)
+    _ = (approve(invited(ann, path, "bo"), path), publish(ann, path))
+    scene()
+  })
+}
+
+// Here neither studio publishes, so anything of theirs in the public list would be a leak.
+test "no route shows a studio's drafts, not even the list of published patterns" {
+  set_time_limit(5m)
+  access_test.run(with_a_published_pattern, set_up_studio, [
+    :shared_input("POST /patterns/:id/invitations", "reviewer"),
+    :untested("POST /patterns/:id/publish"),
+    :untested("/accounts/*"),
+  ])
+}
+
+// ## Two worlds, which differ only in a draft
+
+// Gives Bo and Cy something in each list, so that a leak can also show in an order or a cursor. Bo
+// reviews another of Ann's drafts, and a pattern that she has published.
+fn set_up_neighbors(ann: TestClient) -> List<TestClient> {
+  (bo, cy) = (member("bo"), member("cy"))
+  (public, open) = (add_draft(ann, "Public"), add_draft(ann, "Open"))
+  for path in [public, open] { _ = (invite(ann, path, "bo"), approve(bo, path)) }
+  _ = (publish(ann, public), invite(bo, add_draft(bo, "Own"), "cy"))
+  [bo, cy, admin(), anonymous()]
+}
+
+const short_pages: List<Text> = [
+  "/patterns?limit=1", "/published?limit=1", "/pending-reviews?limit=1",
+]
+
+fn try_each_write(client: TestClient, path: Str) {
+  _ = (client.put(path, design("Mine")), publish(client, path), approve(client, path))
+  _ = (invite(client, path, "cy"), client.delete("{path}/invitations/cy"))
+}
+
+test "no reply tells an outsider whether a draft exists" {
+  set_time_limit(5m)
+
+  // Ids count up, so a new one shows how many patterns there are.
+  two_worlds.run(with_server, except: ["POST /patterns"], worlds => {
+    ann = member("ann")
+    outsiders = set_up_neighbors(ann)
+    added = worlds.secretly(owner: ann, outsiders, () => ann.post("/patterns", design("Secret")))
+    for outsider in outsiders { try_each_write(outsider, "/patterns/{added.int_at("id")}") }
+    worlds.also_get(short_pages)
+  })
+}
+
+test "no reply tells an outsider, or a former reviewer, what's in a draft or who has approved it" {
+  set_time_limit(5m)
+  two_worlds.run(with_server, worlds => {
+    ann = member("ann")
+    path = add_draft(ann, "Secret")
+    (di, leaver) = (member("di"), invited(ann, path, "ed"))
+    _ = (approve(leaver, path), ann.delete("{path}/invitations/ed"))
+    outsiders = set_up_neighbors(ann) + [leaver]
+    _ = worlds.secretly_either(
+      owner: ann,
+      outsiders,
+      () => ann.put(path, design("Loose", loose_end)),
+      () => {
+        _ = (invite(ann, path, "di"), approve(di, path))
+        ann.get(path)
+      },
+    )
+    for outsider in outsiders { try_each_write(outsider, path) }
+    worlds.also_get(short_pages)
+  })
 }
