@@ -6,13 +6,14 @@ import json { Json }
 import keys
 import sql { Row }
 import server/auth
-import server/db { Tx }
+import server/db { Page, PageRequest, Tx }
 import server/http { SignedIn, Staff }
 import server/row
 import server/row_ids { Id }
 import server/tables
 import server/verbs
 import ./geometry { Sheet }
+import ./visibility { Invitation, is_invited, may_see }
 
 // ## Signing in
 // A caller's id is their account's name, which never changes and is never reused.
@@ -96,18 +97,45 @@ Invitations is tables.Shared { name = "invitation" }
 pub type Approvals {}
 Approvals is tables.Shared { name = "approval" }
 
-// Those that the caller designed or is invited to. This is the only way to see a draft.
-pub fn patterns_of(caller: SignedIn<Text>) -> sql.Rows<Patterns> {
-  Patterns.rows()
-    .where_any([
-      "designer = {caller.id}",
-      "id in (select pattern_id from {Invitations.rows()} where reviewer = {caller.id})",
-    ])
-    .read_only()
+// The caller's invitations to any of these patterns.
+fn find_invitations(edit tx: Tx, caller: SignedIn<Text>, ids: [Int]) -> List<Invitation> {
+  tx.all<Invitation>("""
+    select pattern_id, reviewer from {Invitations.rows()}
+    where reviewer = {caller.id} and pattern_id = any({ids})
+    """)
 }
 
-pub fn published_patterns() -> sql.Rows<Patterns> {
-  Patterns.rows().where("status = 'published'").read_only()
+// ## Lists
+
+// Those that the caller designed or is invited to.
+pub fn patterns_of(edit tx: Tx, caller: SignedIn<Text>, wanted: PageRequest) -> Page<Pattern> {
+  claim if succeeds {
+    any find_invitations(_, _, _) returned invitations {
+      every pattern in result.items { may_see(caller.id, pattern, invitations) }
+    }
+  }
+
+  rows = Patterns.rows().where_any([
+    "designer = {caller.id}",
+    "id in (select pattern_id from {Invitations.rows()} where reviewer = {caller.id})",
+  ])
+  page = tx.page<Pattern>(rows, "id", wanted)
+  invitations = find_invitations(edit tx, caller, page.items.map(pattern => pattern.id.value))
+  visibility.check_list(caller.id, page.items, invitations)
+  page
+}
+
+pub fn published_patterns(wanted: PageRequest) -> Page<Pattern> {
+  claim if succeeds {
+    every pattern in result.items { pattern.status is :published }
+  }
+
+  page = db.page<Pattern>(Patterns.rows().where("status = 'published'"), "id", wanted)
+  if page.items.any(pattern => pattern.status is :draft) {
+    fail error.other("the list of published patterns had a draft")
+  }
+
+  page
 }
 
 // ## Viewers
@@ -115,20 +143,32 @@ pub fn published_patterns() -> sql.Rows<Patterns> {
 
 data InPath { id: Int }
 
-pub check Viewer { name: Text, pub readonly pattern: Pattern }
+pub check Viewer { name: Text, pub readonly pattern: Pattern, invitations: List<Invitation> }
 
 pub Viewer is verbs.Caller<Text> {
   checks = ["sees the pattern"]
   fn admit(take by: SignedIn<Text>, given: InPath, edit tx: Tx) -> Viewer {
-    Viewer { name: by.id, pattern: find_visible(edit tx, by, given.id) }
+    claim if succeeds {
+      result.name == old by.id and any find_invitations(_, _, _) returned invitations {
+        may_see(result.name, result.pattern, invitations)
+      }
+    }
+
+    find_visible(edit tx, by, given.id)
   }
 }
 
-// A draft that the caller can't see gets 404, as if it didn't exist.
-fn find_visible(edit tx: Tx, caller: SignedIn<Text>, id: Int) -> Pattern {
-  error.found(
-    tx.find<Pattern>(patterns_of(caller), id) else tx.find<Pattern>(published_patterns(), id)
-  )
+// It sends the same statements for a hidden draft as for a missing one.
+fn find_visible(edit tx: Tx, caller: SignedIn<Text>, id: Int) -> Viewer {
+  claim if succeeds {
+    result.name == caller.id
+      and may_see(caller.id, result.pattern, result.invitations)
+      and any find_invitations(_, _, _) returned invitations { result.invitations == invitations }
+  }
+
+  found = tx.find<Pattern>(Patterns.rows(), id)
+  invitations = find_invitations(edit tx, caller, [id])
+  Viewer { name: caller.id, pattern: visibility.admit(caller.id, found, invitations), invitations }
 }
 
 pub fn Viewer.creases(self) -> sql.Rows<Creases> { creases_of(@pattern).read_only() }
@@ -158,7 +198,7 @@ pub Designer is verbs.Caller<Text> {
   fn admit(take by: SignedIn<Text>, given: InPath, edit tx: Tx) -> Designer {
     claim if succeeds { result.pattern.designer == old by.id }
 
-    pattern = find_visible(edit tx, by, given.id)
+    pattern = find_visible(edit tx, by, given.id).pattern
     if pattern.designer != by.id { fail error.forbidden("only the designer may do that") }
     Designer { pattern }
   }
@@ -215,16 +255,35 @@ pub fn OwnDraft.clear_approvals(self, edit tx: Tx) {
 
 pub data PendingReviews is Json, Row { id: Int, title: Text, version: Int, awaiting: List<Text> }
 
+data PendingRow is Row { designer: Text, draft: PendingReviews }
+
 // Each of the caller's own drafts, with the reviewers who have yet to approve it. The database only
 // holds approvals of current versions.
-pub fn pending_reviews(caller: SignedIn<Text>) -> sql.Rows<PendingReviews> {
-  """
-    select id, title, version, array(
+pub fn pending_reviews(caller: SignedIn<Text>, wanted: PageRequest) -> Page<PendingReviews> {
+  claim if succeeds {
+    any find_pending(_, _) returned page {
+      result.items == page.items.map(found => found.draft)
+        and every found in page.items { found.designer == caller.id }
+    }
+  }
+
+  page = find_pending(caller, wanted)
+  if page.items.any(found => found.designer != caller.id) {
+    fail error.other("the pending reviews had someone else's draft")
+  }
+
+  Page { items: page.items.map(found => found.draft), next: page.next }
+}
+
+fn find_pending(caller: SignedIn<Text>, wanted: PageRequest) -> Page<PendingRow> {
+  rows: sql.Rows<PendingRow> = """
+    select designer, id, title, version, array(
       select reviewer from {Invitations.rows()} left join {Approvals.rows()} using (pattern_id, reviewer)
       where pattern_id = pattern.id and approval.version is null order by reviewer
     ) as awaiting
     from {Patterns.rows()} where designer = {caller.id} and status = 'draft'
     """
+  db.page<PendingRow>(rows, "id", wanted)
 }
 
 // ## Reviewers
@@ -234,11 +293,17 @@ pub check Reviewer { pub readonly name: Text, pub readonly pattern: Pattern }
 pub Reviewer is verbs.Caller<Text> {
   checks = ["sees the pattern", "invited"]
   fn admit(take by: SignedIn<Text>, given: InPath, edit tx: Tx) -> Reviewer {
-    pattern = find_visible(edit tx, by, given.id)
-    invitation = tx.one<Text>("""
-      select reviewer from {Invitations.rows()} where pattern_id = {pattern.id} and reviewer = {by.id}
-      """)
-    if invitation is none { fail error.forbidden("only an invited reviewer may do that") }
+    claim if succeeds {
+      result.name == old by.id and any find_invitations(_, _, _) returned invitations {
+        is_invited(result.name, result.pattern, invitations)
+      }
+    }
+
+    Viewer { pattern, invitations, .. } = find_visible(edit tx, by, given.id)
+    if not visibility.has_invitation(by.id, pattern, invitations) {
+      fail error.forbidden("only an invited reviewer may do that")
+    }
+
     Reviewer { name: by.id, pattern }
   }
 }

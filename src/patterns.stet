@@ -12,7 +12,7 @@ import ./crease_rows
 import ./geometry { Crease, Sheet }
 
 pub fn add_routes(edit router: http.Router<Text>) {
-  router.read("GET /patterns", list_patterns)
+  router.query("GET /patterns", list_patterns)
   router.read("GET /published", list_published)
   router.query("GET /patterns/:id", show_pattern)
 
@@ -28,12 +28,12 @@ pub fn add_routes(edit router: http.Router<Text>) {
 // Reads a list's `after` and `limit` from the query string.
 pub type Paging = owned.Wanted<100>
 
-fn list_patterns(caller: SignedIn<Text>, paging: Paging) -> Page<Pattern> {
-  db.page<Pattern>(access.patterns_of(caller), "id", paging.page())
+fn list_patterns(caller: SignedIn<Text>, edit tx: Tx, paging: Paging) -> Page<Pattern> {
+  access.patterns_of(edit tx, caller, paging.page())
 }
 
 fn list_published(_: SignedIn<Text>, paging: Paging) -> Page<Pattern> {
-  db.page<Pattern>(access.published_patterns(), "id", paging.page())
+  access.published_patterns(paging.page())
 }
 
 data Detail is Json { pattern: format.Flat<Pattern>, creases: List<Crease> }

@@ -68,5 +68,5 @@ fn approve(reviewer: Reviewer, edit tx: Tx, new: NewApproval) {
 }
 
 fn list_pending_reviews(caller: SignedIn<Text>, paging: Paging) -> Page<PendingReviews> {
-  db.page<PendingReviews>(access.pending_reviews(caller), "id", paging.page())
+  access.pending_reviews(caller, paging.page())
 }
