@@ -33,6 +33,10 @@ pub fn insert(edit tx: Tx, draft: OwnDraft, creases: [Crease]) {
   _ = tx.insert_all(draft.creases(), rows)
 }
 
+pub fn clear(edit tx: Tx, draft: OwnDraft) {
+  tx.execute("delete from {draft.creases()} where pattern_id = {draft.pattern.id}")
+}
+
 pub fn load(edit tx: Tx, rows: sql.Rows<access.Creases>) -> List<Crease> {
   tx.all<CreaseRow>("select * from {rows} order by position").map(saved => saved.crease())
 }

@@ -11,6 +11,7 @@ import server/db { Db }
 import server/http
 import ./access { Rank }
 import ./accounts
+import ./crease_rows
 import ./database
 import ./patterns
 import ./publishing
@@ -18,6 +19,15 @@ import ./reviews
 
 // Only `publish` is proved to make the checks first.
 claim never uses publishing.mark_published except [publishing.publish]
+
+// Nor can a new route set a status by itself, or save creases that haven't been checked for flaws.
+claim never uses access.OwnDraft.row except [publishing.mark_published, patterns.edit_pattern]
+
+claim never uses access.OwnDraft.creases except [
+  crease_rows.insert,
+  crease_rows.clear,
+  crease_rows.load_draft,
+]
 
 fn add_routes(edit router: http.Router<Text>) {
   accounts.add_routes(edit router)

@@ -75,7 +75,7 @@ fn edit_pattern(designer: Designer, edit tx: Tx, design: Design) -> Pattern {
       width = {design.sheet.width}, height = {design.sheet.height}
     where id = {draft.pattern.id} returning *
     """))
-  tx.execute("delete from {draft.creases()} where pattern_id = {draft.pattern.id}")
+  crease_rows.clear(edit tx, draft)
   crease_rows.insert(edit tx, draft, design.creases)
   edited
 }
