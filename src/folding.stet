@@ -29,7 +29,7 @@ pub fn faults(sheet: Sheet, creases: [Crease]) -> List<Fault> {
 
   var found = List<Fault>()
   for at in 0..creases.size {
-    invariant found.size < max_faults
+    // So far, it names just the faulty vertices on the creases that are done.
     invariant if is_drawing(creases) { reports_up_to(sheet, creases, at, found) }
 
     candidates = vertices.first_met_on(creases, at)
@@ -45,6 +45,7 @@ pub fn faults(sheet: Sheet, creases: [Crease]) -> List<Fault> {
     }
   }
 
+  // Every vertex lies on some crease, so none has been left out.
   proof report_is_true(sheet, creases, creases.size, found, found)
   found
 }

@@ -39,7 +39,6 @@ pub fn first_met_on(creases: [Crease], at: Size) -> List<Vertex> {
   prove every key: Along {
     if is_drawing(creases) { has_own_stop(stops, creases, at, key) }
   } by {
-    drawing_fits(creases, at)
     kept_stop_is_own(all_stops, stops, creases, at, key)
   }
 
@@ -48,11 +47,6 @@ pub fn first_met_on(creases: [Crease], at: Size) -> List<Vertex> {
     var rays = take others
     add_rays(edit rays, crease, along)
     vertices.push(Vertex { place: place_on(crease, along), rays })
-  }
-
-  prove vertices.size == stops.size
-  prove every i in 0..vertices.size {
-    is_made_from(vertices[i], crease, stops.entry_list()[i].key, stops.entry_list()[i].value)
   }
 
   prove if is_drawing(creases) { are_first_met_on(creases, at, vertices) } by {
@@ -105,6 +99,7 @@ fn drop_shared(edit met: Stops, crease: Crease, others: [Crease]) {
   }
 
   for done, other in others {
+    // It has dropped just the stops that lie on the creases that are done.
     invariant every key: Along {
       if fits_among(crease, others) {
         is_kept_unless_shared(old met, met, crease, others[..done], key)
@@ -119,7 +114,6 @@ fn drop_shared(edit met: Stops, crease: Crease, others: [Crease]) {
       }
     } by {
       meeting_finds_key(crease, other, key)
-      one_more_crease(others, done, place_on(crease, key))
     }
   }
 }

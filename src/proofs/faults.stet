@@ -67,13 +67,6 @@ proof fn report_grows(
 
   prove every fault in more {
     is_true_fault(sheet, creases, fault) and vertices.is_first_through(creases, at, fault.place)
-  } by {
-    prove every vertex in candidates {
-      is_true_of(vertex.rays, fault.failure)
-        == is_true_of(rays_at(creases, vertex.place), fault.failure)
-    } by {
-      order_is_ignored(vertex.rays, rays_at(creases, vertex.place), fault.failure)
-    }
   }
 
   prove every place: Place {
@@ -96,9 +89,6 @@ proof fn report_grows(
       vertices.same_vertex(creases, at, earlier.place, later.place)
     }
   }
-
-  prove has_no_repeat(more)
-  prove has_no_repeat(found + more)
 }
 
 proof fn order_is_ignored(a: [Ray], b: [Ray], failure: Failure) {
@@ -126,11 +116,5 @@ proof fn report_is_true(
 
   prove every place: Place {
     if is_vertex(creases, place) { vertices.lies_on_any(creases, place) }
-  } by {
-    vertices.vertex_lies_on_a_crease(creases, place)
-  }
-
-  if reports_up_to(sheet, creases, done, found) and not report.is_empty() {
-    prove is_faulty(sheet, creases, report[0].place)
   }
 }

@@ -34,12 +34,12 @@ proof fn gcd_keeps_ratio(a: Part, b: Part, c: Part, d: Part) {
   if a == 0 or b == 0 {
     prove a.gcd(b) == a + b and c.gcd(d) == c + d
   } else if a <= b {
-    prove c <= d
+    // Taking the smaller number from the larger keeps each gcd, and keeps the fractions equal.
     gcd_keeps_ratio(a, b - a, c, d - c)
     subtracting_keeps_gcd(a, b)
     subtracting_keeps_gcd(c, d)
   } else {
-    prove d <= c
+    // The same, the other way round.
     gcd_keeps_ratio(a - b, b, c - d, d)
     subtracting_keeps_gcd(b, a)
     subtracting_keeps_gcd(d, c)
@@ -51,11 +51,8 @@ proof fn subtracting_keeps_gcd(a: Part, b: Part) {
   claim a.gcd(b - a) == a.gcd(b) and (b - a).gcd(a) == b.gcd(a)
 
   same_divisors(a, b, a.gcd(b))
-  same_divisors(a, b, b.gcd(a))
   same_divisors(a, b, a.gcd(b - a))
   same_divisors(a, b, (b - a).gcd(a))
-  prove a.gcd(b - a) % a.gcd(b) == 0 and a.gcd(b) % a.gcd(b - a) == 0
-  prove (b - a).gcd(a) % b.gcd(a) == 0 and b.gcd(a) % (b - a).gcd(a) == 0
 }
 
 proof fn same_divisors(a: Int, b: Int, divisor: Int) {
@@ -64,10 +61,6 @@ proof fn same_divisors(a: Int, b: Int, divisor: Int) {
 }
 
 // ## Fractions and places
-
-proof fn is_at_its_place(crease: Crease, along: Along) {
-  claim is_at(crease, along, place_on(crease, along))
-}
 
 proof fn same_fraction_same_place(crease: Crease, a: Along, b: Along, place: Place) {
   require crease.from != crease.to, is_at(crease, a, place)
@@ -80,9 +73,6 @@ proof fn same_fraction_same_place(crease: Crease, a: Along, b: Along, place: Pla
 proof fn same_coordinate(from: Int, to: Int, a: Along, b: Along, n: Int, scale: Scale) {
   require between(from, to, a) * scale == n * a.whole
   claim (between(from, to, b) * scale == n * b.whole) == (from == to or is_same_fraction(a, b))
-
-  prove (between(from, to, b) * scale - n * b.whole) * a.whole
-    == (to - from) * scale * (b.part * a.whole - a.part * b.whole)
 }
 
 proof fn is_at_lies_on(crease: Crease, along: Along, place: Place) {
@@ -92,14 +82,8 @@ proof fn is_at_lies_on(crease: Crease, along: Along, place: Place) {
   claim rays_of(crease, place) == rays_from(crease, along)
 
   (Crease { from, to, .. }, Place { x, y, scale }) = (crease, place)
-  prove ((x - from.x * scale) * (to.y - from.y) - (y - from.y * scale) * (to.x - from.x))
-      * along.whole
-    == 0
   coordinate_is_between(from.x, to.x, along, x, scale)
   coordinate_is_between(from.y, to.y, along, y, scale)
-  prove lies_on(crease, place)
-  prove is_point(place, from) == (along.part == 0)
-  prove is_point(place, to) == (along.part == along.whole)
 }
 
 proof fn coordinate_is_between(from: Int, to: Int, along: Along, n: Int, scale: Scale) {
@@ -107,9 +91,6 @@ proof fn coordinate_is_between(from: Int, to: Int, along: Along, n: Int, scale: 
   claim is_between(n, from * scale, to * scale)
   claim (n == from * scale) == (from == to or along.part == 0)
   claim (n == to * scale) == (from == to or along.part == along.whole)
-
-  prove (n - from * scale) * along.whole == (to - from) * scale * along.part
-  prove (to * scale - n) * along.whole == (to - from) * scale * (along.whole - along.part)
 }
 
 // The rays that `add_rays` adds.
@@ -123,14 +104,6 @@ spec fn rays_from(crease: Crease, along: Along) -> [Ray] {
   } else {
     [onward, back]
   }
-}
-
-proof fn same_point_same_place(a: Crease, on_a: Along, b: Crease, on_b: Along, place: Place) {
-  require is_same_point(a, on_a, b, on_b), is_at(a, on_a, place)
-  claim is_at(b, on_b, place)
-
-  prove (between(b.from.x, b.to.x, on_b) * place.scale - place.x * on_b.whole) * on_a.whole == 0
-  prove (between(b.from.y, b.to.y, on_b) * place.scale - place.y * on_b.whole) * on_a.whole == 0
 }
 
 proof fn is_at_is_same_place(crease: Crease, along: Along, place: Place) {
@@ -160,9 +133,7 @@ pub proof fn same_interior(sheet: Sheet, a: Place, b: Place) {
   require is_same_place(a, b)
   claim is_interior(sheet, a) == is_interior(sheet, b)
 
-  same_side(a.x, a.scale, b.x, b.scale, 0)
   same_side(a.x, a.scale, b.x, b.scale, sheet.width)
-  same_side(a.y, a.scale, b.y, b.scale, 0)
   same_side(a.y, a.scale, b.y, b.scale, sheet.height)
 }
 

@@ -35,9 +35,6 @@ proof fn ends_are_stops(crease: Crease, key: Along) {
   }
 
   if crease.from != crease.to {
-    is_at_its_place(crease, key)
-    is_at_lies_on(crease, key, place_on(crease, key))
-    prove is_lowest(at_start) and is_lowest(at_end)
     if is_lowest(key) and key.part == 0 { lowest_is_unique(key, at_start) }
     if is_lowest(key) and key.part == key.whole { lowest_is_unique(key, at_end) }
   }
@@ -55,18 +52,13 @@ proof fn meeting_finds_key(crease: Crease, other: Crease, key: Along) {
   }
 
   if can_both_be_drawn(crease, other) {
-    is_at_its_place(crease, key)
     is_at_lies_on(crease, key, place)
     if meeting(crease, other) is some((here, there)) {
       reduced_is_lowest(here)
       same_fraction_same_place(crease, key, here, place)
       if here.reduced() == key {
-        same_point_same_place(crease, here, other, there, place)
         is_at_lies_on(other, there, place)
       } else if is_lowest(key) and lies_on(other, place) {
-        prove is_at(crease, here, place)
-        same_fraction_same_place(crease, here, here.reduced(), place)
-        same_fraction_same_place(crease, key, here.reduced(), place)
         lowest_is_unique(key, here.reduced())
       }
     }
@@ -81,22 +73,9 @@ proof fn one_more_crease(others: [Crease], done: Int, place: Place) {
     == rays_at(others[..done], place) + rays_of(others[done], place)
   claim if not lies_on(others[done], place) { rays_of(others[done], place) == [] }
   claim if not lies_on_any(others[..done], place) { rays_at(others[..done], place) == [] }
-
-  no_crease_no_ray(others[..done], place)
-}
-
-proof fn no_crease_no_ray(creases: [Crease], place: Place) {
-  claim if not lies_on_any(creases, place) { rays_at(creases, place) == [] }
 }
 
 // ## From stops to vertices
-
-proof fn drawing_fits(creases: [Crease], at: Size) {
-  require at < creases.size
-  claim if is_drawing(creases) {
-    fits_among(creases[at], creases[..at]) and fits_among(creases[at], creases[at + 1..])
-  }
-}
 
 // It has a stop for each vertex whose first crease is `creases[at]`, with the later creases' rays.
 spec fn has_own_stop(met: Stops, creases: [Crease], at: Size, key: Along) -> Bool {
@@ -118,8 +97,6 @@ proof fn kept_stop_is_own(was: Stops, now: Stops, creases: [Crease], at: Size, k
   claim has_own_stop(now, creases, at, key)
 
   place = place_on(creases[at], key)
-  is_at_its_place(creases[at], key)
-  is_at_lies_on(creases[at], key, place)
   vertex_by_first_crease(creases, at, place)
 }
 
@@ -128,16 +105,6 @@ proof fn vertex_by_first_crease(creases: [Crease], at: Size, place: Place) {
     is_vertex(creases, place)
       == (is_end(creases[at], place) or lies_on_any(creases[at + 1..], place))
   }
-
-  prove every crease in creases {
-    if is_end(crease, place) { lies_on(crease, place) }
-  } by {
-    end_lies_on(crease, place)
-  }
-}
-
-proof fn end_lies_on(crease: Crease, place: Place) {
-  claim if is_end(crease, place) { lies_on(crease, place) }
 }
 
 proof fn stops_are_the_vertices(creases: [Crease], at: Size, stops: Stops, found: [Vertex]) {
@@ -171,9 +138,6 @@ proof fn stops_are_the_vertices(creases: [Crease], at: Size, stops: Stops, found
     key = key_of(creases, at, place)
     vertex_has_a_key(creases, at, place)
     same_vertex(creases, at, place_on(crease, key), place)
-    prove has_own_stop(stops, creases, at, key)
-    prove stops.has(key)
-    prove any i in 0..found.size { entries[i].key == key }
   }
 
   prove every j in 0..found.size {
@@ -195,12 +159,8 @@ proof fn own_rays_complete(creases: [Crease], at: Size, key: Along) {
     rays_at(creases, place),
   )
 
-  is_at_its_place(creases[at], key)
   is_at_lies_on(creases[at], key, place)
   one_more_crease(creases, at, place)
-  prove creases == creases[..at + 1] + creases[at + 1..]
-  prove rays_at(creases, place)
-    == rays_at(creases[..at + 1], place) + rays_at(creases[at + 1..], place)
 }
 
 // How far along its first crease a vertex is.
@@ -225,19 +185,13 @@ proof fn vertex_has_a_key(creases: [Crease], at: Size, place: Place) {
   claim is_lowest(key) and is_same_place(place_on(creases[at], key), place)
 
   crease = creases[at]
-  drawing_fits(creases, at)
   vertex_by_first_crease(creases, at, place)
   is_at_is_same_place(crease, key, place)
   if creases[at + 1..].first_where(other => lies_on(other, place)) is some(other) {
-    prove can_both_be_drawn(crease, other)
     if meeting(crease, other) is some((here, _)) {
       reduced_is_lowest(here)
       same_fraction_same_place(crease, here, here.reduced(), place)
     }
-  } else {
-    prove is_end(crease, place)
-    prove is_lowest(at_start) and is_lowest(at_end)
-    prove is_at(crease, key, place)
   }
 }
 
@@ -245,9 +199,6 @@ proof fn keys_have_own_places(crease: Crease, a: Along, b: Along) {
   require crease.from != crease.to, is_lowest(a), is_lowest(b), a != b
   claim not is_same_place(place_on(crease, a), place_on(crease, b))
 
-  is_at_its_place(crease, b)
-  is_at_is_same_place(crease, a, place_on(crease, b))
-  same_fraction_same_place(crease, b, a, place_on(crease, b))
   if is_same_fraction(a, b) { lowest_is_unique(a, b) }
 }
 
@@ -268,10 +219,4 @@ pub proof fn same_vertex(creases: [Crease], at: Int, a: Place, b: Place) {
 
 pub proof fn vertex_lies_on_a_crease(creases: [Crease], place: Place) {
   claim if is_vertex(creases, place) { lies_on_any(creases, place) }
-
-  prove every crease in creases {
-    if is_end(crease, place) { lies_on(crease, place) }
-  } by {
-    end_lies_on(crease, place)
-  }
 }

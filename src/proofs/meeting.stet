@@ -38,10 +38,12 @@ proof fn crossing_is_at_fractions(a: Crease, b: Crease, place: Place) {
   }
 
   if turn != 0 and lies_on(a, place) and lies_on(b, place) {
+    // Cramer's rule again, this time for the place's own coordinates.
     prove is_at_ratio(a, above_a, turn, place)
     prove is_at_ratio(b, above_b, turn, place)
     ratio_is_within(a, above_a, turn, place)
     ratio_is_within(b, above_b, turn, place)
+    if fraction(above_a, turn) is some(on_a) { ratio_is_a_fraction(a, above_a, turn, on_a, place) }
   }
 }
 
@@ -62,6 +64,13 @@ proof fn ratio_is_within(crease: Crease, above: Int, below: Int, place: Place) {
   } else {
     proportion_is_within(y - from.y * scale, to.y * scale - from.y * scale, above, below)
   }
+}
+
+proof fn ratio_is_a_fraction(crease: Crease, above: Int, below: Int, along: Along, place: Place) {
+  require is_at_ratio(crease, above, below, place)
+  require (along.part == above and along.whole == below)
+    or (along.part == -above and along.whole == -below)
+  claim is_at(crease, along, place)
 }
 
 proof fn proportion_is_within(part: Int, whole: Int, above: Int, below: Int) {
@@ -104,6 +113,8 @@ proof fn parallel_is_in_line(a: Crease, b: Crease, place: Place) {
   Place { x, y, scale } = place
   (along_a, along_b) = (a.direction(), b.direction())
   (across, up) = (x - b.from.x * scale, y - b.from.y * scale)
+
+  // Both lines pass through the place in one direction, so they're the same line.
   prove (across * along_a.y - up * along_a.x) * along_b.x == 0
   prove (across * along_a.y - up * along_a.x) * along_b.y == 0
   prove across * along_a.y == up * along_a.x
