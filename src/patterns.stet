@@ -56,6 +56,10 @@ type CreaseList = List<Crease> where it.size <= max_creases
 data Design is Json { title: Title, sheet: Sheet, creases: CreaseList }
 
 fn add_pattern(caller: SignedIn<Text>, edit tx: Tx, design: Design) -> Created<Pattern> {
+  claim before crease_rows.insert(_, _, creases) {
+    creases == design.creases and geometry.first_flaw(design.sheet, creases) is none
+  }
+
   refuse_flaws(design)
   draft = access.add_draft(edit tx, caller, design.title, design.sheet)
   crease_rows.insert(edit tx, draft, design.creases)
@@ -65,6 +69,9 @@ fn add_pattern(caller: SignedIn<Text>, edit tx: Tx, design: Design) -> Created<P
 // Replaces the whole design. That makes a new version, even if nothing differs.
 fn edit_pattern(designer: Designer, edit tx: Tx, design: Design) -> Pattern {
   claim if succeeds { OwnDraft.clear_approvals called }
+  claim before crease_rows.insert(_, _, creases) {
+    creases == design.creases and geometry.first_flaw(design.sheet, creases) is none
+  }
 
   draft = designer.draft()
   refuse_flaws(design)
@@ -81,7 +88,7 @@ fn edit_pattern(designer: Designer, edit tx: Tx, design: Design) -> Pattern {
 }
 
 fn refuse_flaws(design: Design) {
-  claim if succeeds { geometry.is_drawing(design.creases) }
+  claim succeeds == (geometry.first_flaw(design.sheet, design.creases) is none)
 
   flaw = geometry.first_flaw(design.sheet, design.creases) else return
   fail match flaw {
