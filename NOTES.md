@@ -8,16 +8,19 @@
 - **Are designer and reviewer kinds of account?** Here they're roles on one pattern. Whoever creates
   it is its designer, and may invite anyone else.
 - **Who sees a published pattern?** Everyone who is signed in.
+- **Is it a secret that a draft exists?** Only in part. It gets the same 404 as a missing one, but
+  ids count up, so a member can tell from the gaps how many hidden drafts there are.
 
 ## Rules that must always hold
 1. Nobody sees my draft but me and the reviewers I've invited.
 2. Only I edit my pattern, invite people to it and publish it. Only an invited reviewer approves it,
    and never I myself.
-3. My approval counts only for the version that I approved. Any edit clears it.
+3. My approval counts only for the version that I approved, and a version number always stands for
+   the same title, sheet and creases. Any edit clears it.
 4. Nothing is published without an approval of its current version.
 5. Nothing is published with a vertex inside the sheet's edge that fails Maekawa's or Kawasaki's
    condition, and a refusal names the vertex and the check.
-6. A published pattern never changes.
+6. A published pattern never changes, and nor do its invitations and approvals.
 7. The reviewers I'm told I'm waiting for are exactly those I've invited who haven't approved the
    current version.
 

@@ -66,27 +66,55 @@ isn't yours gets 403. The codes with 409 are `not_current`, `not_approved`, `pub
   point, since one that only passes close by doesn't meet it.
 
 ## What's proved, and what's tested
-**Proved**
-- The folding checks report nothing exactly when each inner vertex that was found meets both
-  conditions, whichever angle one starts from, and a vertex is never blamed for a check that it passes.
-- Two creases that aren't parallel are found to meet if they share a point, and the point that's
-  found for any two is on both. The geometry's arithmetic can't overflow.
-- The publish route marks a draft as published only if the findings it was handed have no fault and
-  are of the current version, and the database has reported an approval.
-- Approving succeeds only for the current version of a draft. A caller is taken for a pattern's
-  designer only if its row names them.
+**Proved: the folding checks**
+- A design is refused for its creases exactly when one leaves the sheet, has no length or overlaps
+  another. Only designs with no such flaw are saved, and the proofs about vertices cover only those.
+- The checks report nothing exactly when every vertex inside the sheet's edge meets both conditions,
+  whichever angle one starts from. No vertex is missed, nor any crease that leaves one. "Vertex" and
+  "inside" have their own definitions, at the end of src/vertices.stet, which don't call the code.
+- A refusal names only vertices that fail, each once, and all of them if there are no more than 100.
+  Each has its position (to 14 digits), a check that it fails, and its own counts or `degrees`.
+- The geometry's arithmetic can't overflow.
 
-**Enforced by the database, on every write**
+These take a crease's angle to be what `atan2` gives, rounded to a millionth of a degree. That this
+is the true angle is only tested, and so is writing a refusal as JSON.
+
+**Proved: publishing and approving**
+- A draft is marked as published only if the checks passed on its sheet and on the creases that were
+  loaded for it, it still has the version that it had then, and the database has reported an
+  approval. That the loaded creases are that version's rests on the database's rules below.
+- A draft that passes is published, unless it was edited meanwhile, the database reports no
+  approval, or a call to the database or for time to compute fails.
+- Approving succeeds only for the current version of a draft.
+
+**Proved: who sees a draft**
+- A caller gets a pattern by its id only if it's published, its row names them as its designer, or
+  the database has returned an invitation that names both. They're taken for its designer or its
+  reviewer only on those same grounds.
+- The function that decides this turns away nobody else, and refuses a hidden draft exactly as it
+  does a missing one. That says nothing of timing. Ids count up, so a member can tell how many
+  patterns there are.
+
+No proof can see what a SQL statement does, or that signing in found the right caller.
+
+**Checked on every call**
+- `GET /patterns`, `GET /published` and `GET /pending-reviews` check each row of their page, and fail
+  rather than show a draft that the caller may not see. It's proved that they do check.
+
+**Enforced by the database, on every insert, update and delete**
 - An approval is of the current version, and by an invited reviewer who isn't the designer.
-- While a pattern has an approval, its title, sheet and creases can't change.
-- A published pattern always has an approval, and never goes back to being a draft.
+- A pattern's title, sheet and creases change only with a new version, which starts with no
+  approvals. Its id and designer never change, and it's never deleted.
+- A published pattern has an approval. Nothing about it changes, including its invitations and
+  approvals.
 
 **Only tested**
-- Gathering meeting points into vertices (against a plain version), telling which are inside the
-  edge, measuring a crease's angle, refusing overlaps, and naming the vertex in a refusal.
-- That the creases which are checked are the stored ones.
-- Signing in, who sees what, and the pending reviews. Every route but the admin's is also searched
-  for leaks, and random sequences of requests are compared with a plain model.
-- Races between edits, approvals and publishing, and retries after a lost reply.
+- That each statement reads and writes the rows that it should: a pattern's own creases, invitations
+  and approvals, all that a list should have, and who the pending reviews are awaiting. Random
+  requests by three people on three patterns are compared with a plain model.
+- Signing in, and that a reviewer isn't shown other people's invitations.
+- That no other reply depends on a hidden draft. Every route but the admin's is searched for leaks,
+  and outsiders' replies are compared in pairs of runs that differ only in a draft.
+- Races between edits, invitations, approvals and publishing, and retries after a lost reply.
 - The largest patterns, on the built server. One with 1.5 million vertices takes about a
   second to check.

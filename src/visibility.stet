@@ -1,5 +1,5 @@
-// Decides who may see a pattern, from rows that the database has returned. access.stet passes
-// every pattern that it shows through here, so a slip in a statement's `where` can't leak a draft.
+// Decides who may see a pattern, from rows that the database has returned. A proof can't read a
+// statement's `where`, so the rule is here.
 import error
 import sql { Row }
 import ./access { Pattern }
