@@ -98,8 +98,8 @@ is the true angle is only tested, and so is writing a refusal as JSON.
 No proof can see what a SQL statement does, or that signing in found the right caller.
 
 **Checked on every call**
-- `GET /patterns`, `GET /published` and `GET /pending-reviews` check each row of their page, and fail
-  rather than show a draft that the caller may not see. It's proved that they do check.
+- `GET /patterns`, `GET /published` and `GET /pending-reviews` check each row of their page, and
+  fail rather than show a draft that the caller may not see. It's proved that they do check.
 
 **Enforced by the database, on every insert, update and delete**
 - An approval is of the current version, and by an invited reviewer who isn't the designer.

@@ -123,10 +123,21 @@ proof fn scale_is_ignored(crease: Crease, a: Place, b: Place) {
   same_side(a.x, a.scale, b.x, b.scale, to.x)
   same_side(a.y, a.scale, b.y, b.scale, from.y)
   same_side(a.y, a.scale, b.y, b.scale, to.y)
-  off_a = (a.x - from.x * a.scale) * (to.y - from.y) - (a.y - from.y * a.scale) * (to.x - from.x)
-  off_b = (b.x - from.x * b.scale) * (to.y - from.y) - (b.y - from.y * b.scale) * (to.x - from.x)
-  prove off_a * b.scale == off_b * a.scale
-  prove (off_a == 0) == (off_b == 0)
+  same_line(crease, a, b)
+}
+
+// How far a place is to one side of a crease's line, times its scale and the crease's length.
+spec fn offset(crease: Crease, place: Place) -> Int {
+  (Crease { from, to, .. }, Place { x, y, scale }) = (crease, place)
+  (x - from.x * scale) * (to.y - from.y) - (y - from.y * scale) * (to.x - from.x)
+}
+
+proof fn same_line(crease: Crease, a: Place, b: Place) {
+  require a.x * b.scale == b.x * a.scale, a.y * b.scale == b.y * a.scale
+  claim (offset(crease, a) == 0) == (offset(crease, b) == 0)
+
+  // The two offsets are one number at two scales.
+  same_side(offset(crease, a), a.scale, offset(crease, b), b.scale, 0)
 }
 
 pub proof fn same_interior(sheet: Sheet, a: Place, b: Place) {
