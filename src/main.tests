@@ -6,7 +6,7 @@ import sql
 import tasks
 import server/access_test { Customer }
 import server/db { Db, Schema }
-import server/scenarios { Reply, TestClient, anonymous, as_user, kill, start }
+import server/scenarios { Reply, TestClient, anonymous, as_user, kill, start, wait }
 import server/test_db
 import server/two_worlds
 import ./drawings { line, square }
@@ -490,6 +490,36 @@ test "when publishing races an invitation and an approval, each is saved before 
     expect statuses[0] == 200 and statuses[1] is 204 | 409 and statuses[2] is 204 | 409
     saved: List<(Text, Bool)> = [("bo", true), ("cy", statuses[1] == 204), ("di", false)]
     expect reviews(ann, path) == saved.first_items(if statuses[2] == 204 { 3 } else { 2 })
+  })
+}
+
+// ## A token that's replaced during a request
+
+// The client takes two seconds to send its body, and halfway through the admin replaces its token.
+// Returns the request's status, and a client that has the new token.
+fn send_while_replaced(
+  name: Str,
+  client: TestClient,
+  method: Str,
+  path: Str,
+  body: Str,
+) -> (Int, TestClient) {
+  [sent, replaced] = tasks.map_index(2, i => {
+    if i == 0 { return client.with_slow_body(2s).call(method, path, body) }
+    wait(1s)
+    admin().post("/accounts/{name}/token", "")
+  }) else never
+
+  (sent.status(), with_token(name, replaced.text_at("token")))
+}
+
+test "a thief who began an edit can't finish it once the token is replaced" {
+  with_server(() => {
+    stolen = member("ann")
+    path = add_draft(stolen)
+    before = stolen.get(path).body
+    (status, ann) = send_while_replaced("ann", stolen, "PUT", path, design("Wiped", []))
+    expect ann.get(path).body == before and status == 401
   })
 }
 
