@@ -523,6 +523,50 @@ test "a thief who began an edit can't finish it once the token is replaced" {
   })
 }
 
+// This finds each route by itself. The admin's own token is a setting, so it's never replaced.
+test "no route serves a token that was replaced while its request was arriving" {
+  set_time_limit(2m)
+  with_server(() => {
+    var (ann, bo) = (member("ann"), member("bo"))
+    expect invite(ann, add_draft(ann), "bo").status() == 204
+    for (method, route) in scenarios.served_routes() {
+      if route == "/healthz" or route.starts_with("/accounts") { continue }
+      path = route.replace(":id", "1").replace(":reviewer", "bo")
+      (as_designer, new_ann) = send_while_replaced("ann", ann, method, path, design("Mine"))
+      (as_reviewer, new_bo) = send_while_replaced("bo", bo, method, path, design("Mine"))
+      expect (method, route, as_designer, as_reviewer) == (method, route, 401, 401)
+      (ann, bo) = (new_ann, new_bo)
+    }
+  })
+}
+
+test "once a token's replacement has been answered, nothing more is saved with the old one" {
+  with_server(() => {
+    stolen = member("ann")
+    path = add_draft(stolen)
+    _ = approve(invited(stolen, path, "bo"), path)
+    _ = member("thief")
+    (method, target, body) = each(
+      ("PUT", copy path, design("Wiped", [])),
+      ("POST", "/patterns", design("Forged")),
+      ("POST", "{path}/invitations", `{"reviewer":"thief"}`),
+      ("POST", "{path}/publish", ""),
+    )
+
+    _ = simulate(only: [], () => tasks.map_index(2, i => {
+      if i == 0 {
+        expect stolen.call(method, target, body).status() is 200 | 201 | 204 | 401
+        return
+      }
+
+      ann = with_token("ann", admin().post("/accounts/ann/token", "").text_at("token"))
+      at_first = (ann.get("/patterns").body, reviews(ann, path))
+      wait(1m)
+      expect (ann.get("/patterns").body, reviews(ann, path)) == at_first
+    }))
+  })
+}
+
 // ## A plain model of several patterns
 
 type Person = ann | bo | cy
