@@ -13,10 +13,14 @@ MAX_CREASES = 5000
 SIDE = 1_000_000
 
 
+def encode(body):
+    return json.dumps(body, indent=2).encode()
+
+
 def call(token, method, path, body=None):
     request = urllib.request.Request(
         os.environ["URL"] + path,
-        data=None if body is None else json.dumps(body, indent=2).encode(),
+        data=encode(body) if isinstance(body, dict) else body,
         headers={"Authorization": f"Bearer {token}", "Content-Type": "application/json"},
         method=method,
     )
@@ -118,6 +122,29 @@ def test_designers_at_once(pool):
     list(pool.map(work, range(8)))
 
 
+def test_replacing_a_busy_token():
+    """A thief who always has saves in progress can't hold off the replacement of their token."""
+    stolen, pattern, thieves = member("victim"), encode(pleats(2000)), 12
+
+    def keep_saving():
+        for saved in range(20):
+            status, reply = call(stolen, "POST", "/patterns", pattern)
+            if status != 201:
+                assert status == 401, (status, reply)
+                return saved
+        raise AssertionError("the token still works")
+
+    with ThreadPoolExecutor(thieves) as pool:
+        saving = [pool.submit(keep_saving) for _ in range(thieves)]
+        while not must(200, stolen, "GET", "/patterns")["items"]:
+            time.sleep(0.05)
+        must(201, ADMIN, "POST", "/accounts/victim/token")
+        saved = sum(thief.result() for thief in saving)
+
+    # Only the saves that were ahead of it in the queue get through.
+    assert saved <= 3 * thieves, saved
+
+
 def wait_until_up(server):
     for _ in range(600):
         assert server.poll() is None, "the server stopped"
@@ -138,6 +165,7 @@ def main():
             test_designers_at_once(pool)
             test_largest_patterns(ann, bo)
             test_edit_during_check(ann, bo, pool)
+        test_replacing_a_busy_token()
     finally:
         server.terminate()
         server.wait()
