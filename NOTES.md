@@ -23,6 +23,8 @@
 6. A published pattern never changes, and nor do its invitations and approvals.
 7. The reviewers I'm told I'm waiting for are exactly those I've invited who haven't approved the
    current version.
+8. Once the admin has been told that my token is replaced, nothing more is saved with the old one,
+   even by a request that had already begun. Whoever has the old one can't hold that off.
 
 ## Other rules
 - A name has 1 to 40 of a-z, 0-9, _ and -. A title has 1 to 200 characters, and isn't blank.

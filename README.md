@@ -31,7 +31,7 @@ Each takes a bearer token, apart from `GET /healthz`.
 | Route | Who | What it does |
 |-|-|-|
 | `POST /accounts` | Admin | Adds `{name}`, and returns its `token`, which is shown only once |
-| `POST /accounts/:name/token` | Admin | Replaces that account's token |
+| `POST /accounts/:name/token` | Admin | Replaces that account's token. A request that's still arriving or being checked with the old one gets 401 |
 | `POST /patterns` | Anyone | Adds a draft, `{title, sheet, creases}`, whose designer is the caller |
 | `GET /patterns` | Anyone | Lists the patterns that the caller designed or is invited to |
 | `GET /published` | Anyone | Lists the published patterns |
@@ -115,6 +115,7 @@ No proof can see what a SQL statement does, or that signing in found the right c
 - Signing in, and that a reviewer isn't shown other people's invitations.
 - That no other reply depends on a hidden draft. Every route but the admin's is searched for leaks,
   and outsiders' replies are compared in pairs of runs that differ only in a draft.
+- That a replaced token stops working on every route, even during a request or a flood of them.
 - Races between edits, invitations, approvals and publishing, and retries after a lost reply.
 - The largest patterns, on the built server. One with 1.5 million vertices takes about a
   second to check.

@@ -16,7 +16,9 @@ import ./geometry { Sheet }
 import ./visibility { Invitation, is_invited, may_see }
 
 // ## Signing in
-// A caller's id is their account's name, which never changes and is never reused.
+
+// An account's name never changes and is never reused. The admin's has no stored token.
+pub type Login { name: Text, token_hash: List<u8>? }
 
 // In order, since the library knows a rank by its number.
 pub type Rank = member | admin
@@ -27,37 +29,71 @@ const admin_name: Str = "admin"
 data Account is Row { name: Text }
 
 // The admin's token is a setting. Every other is stored, as its hash.
-pub fn sign_in(request: http.SignInRequest, admin_token: keys.Key) -> auth.SignIn<Text> {
+pub fn sign_in(request: http.SignInRequest, admin_token: keys.Key) -> auth.SignIn<Login> {
   proof = auth.verify_key("ADMIN_TOKEN", request.bearer(), admin_token) catch e {
     return auth.key_unavailable(e)
   }
 
   if proof is not none {
-    return auth.by_proof_lookup(proof, _ => :found(copy admin_name, Int(Rank.admin)))
+    admin = Login { name: admin_name, token_hash: none }
+    return auth.by_proof_lookup_with_id(proof, _ => :found(copy admin, Int(Rank.admin)), name_of)
   }
 
-  auth.by_hash(request.bearer(), hash => {
+  auth.by_hash_with_id(request.bearer(), hash => {
     account = Accounts.whole().find_by_token<Account>("token_hash", hash) else return :unknown
-    :found(account.name, Int(Rank.member))
-  })
+    :found(Login { name: account.name, token_hash: copy hash[..] }, Int(Rank.member))
+  }, name_of)
 }
+
+fn name_of(login: Login) -> Text { login.name }
+
+// Someone whose token is still their account's. Sign-in can't say that, since the token may be
+// replaced while a body arrives or a draft is checked. Every way to a pattern starts from this.
+pub check Member { name: Text }
+
+pub Member is verbs.Caller<Login> {
+  checks = ["current token"]
+  fn admit(take by: SignedIn<Login>, _: (), edit tx: Tx) -> Member {
+    claim if succeeds { result.name == old by.id.name }
+
+    confirm(edit tx, by.id)
+  }
+}
+
+fn confirm(edit tx: Tx, login: Login) -> Member {
+  claim if succeeds { result.name == login.name }
+
+  account = Accounts.rows()
+    .where("name = {login.name} and token_hash is not distinct from {login.token_hash}")
+  found = tx.one<Bool>("select current_setting('transaction_read_only') = 'off' from {account}")
+  may_write = found else fail token_replaced()
+
+  // An account's writes and the replacement of its token take turns. With a shared lock, a thief
+  // could hold the replacement off by overlapping their writes. A snapshot can't lock a row.
+  if may_write and tx.one<Account>("select name from {account} for no key update") is none {
+    fail token_replaced()
+  }
+
+  Member { name: login.name }
+}
+
+fn token_replaced() -> error.Error { error.new(401, "that token has been replaced") }
 
 // ## Accounts
 
 pub type Accounts {}
 
-Accounts is tables.Unowned {
+Accounts is tables.Shared {
   name = "account"
-  Public = Account
   fixed = ["name"]
 }
 
 pub fn has_account(edit tx: Tx, name: Str) -> Bool {
-  tx.one<Account>("select name from {Accounts.readable()} where name = {name}") is not none
+  tx.one<Account>("select name from {Accounts.rows()} where name = {name}") is not none
 }
 
 // The admin's own is left out, since a stored token would outlast a change of ADMIN_TOKEN.
-pub fn accounts_for_admin(admin: Staff<Text>) -> sql.Writable<Accounts, sql.Everyone> {
+pub fn accounts_for_admin(admin: Staff<Login>) -> sql.Writable<Accounts, sql.Everyone> {
   Accounts.whole().for_staff(admin).where("name <> {admin_name}")
 }
 
@@ -98,30 +134,30 @@ pub type Approvals {}
 Approvals is tables.Shared { name = "approval" }
 
 // The caller's invitations to any of these patterns.
-fn find_invitations(edit tx: Tx, caller: SignedIn<Text>, ids: [Int]) -> List<Invitation> {
+fn find_invitations(edit tx: Tx, caller: Member, ids: [Int]) -> List<Invitation> {
   tx.all<Invitation>("""
     select pattern_id, reviewer from {Invitations.rows()}
-    where reviewer = {caller.id} and pattern_id = any({ids})
+    where reviewer = {caller.name} and pattern_id = any({ids})
     """)
 }
 
 // ## Lists
 
 // Those that the caller designed or is invited to.
-pub fn patterns_of(edit tx: Tx, caller: SignedIn<Text>, wanted: PageRequest) -> Page<Pattern> {
+pub fn patterns_of(edit tx: Tx, caller: Member, wanted: PageRequest) -> Page<Pattern> {
   claim if succeeds {
     any find_invitations(_, _, _) returned invitations {
-      every pattern in result.items { may_see(caller.id, pattern, invitations) }
+      every pattern in result.items { may_see(caller.name, pattern, invitations) }
     }
   }
 
   rows = Patterns.rows().where_any([
-    "designer = {caller.id}",
-    "id in (select pattern_id from {Invitations.rows()} where reviewer = {caller.id})",
+    "designer = {caller.name}",
+    "id in (select pattern_id from {Invitations.rows()} where reviewer = {caller.name})",
   ])
   page = tx.page<Pattern>(rows, "id", wanted)
   invitations = find_invitations(edit tx, caller, page.items.map(pattern => pattern.id.value))
-  visibility.check_list(caller.id, page.items, invitations)
+  visibility.check_list(caller.name, page.items, invitations)
   page
 }
 
@@ -145,30 +181,34 @@ data InPath { id: Int }
 
 pub check Viewer { name: Text, pub readonly pattern: Pattern, invitations: List<Invitation> }
 
-pub Viewer is verbs.Caller<Text> {
-  checks = ["sees the pattern"]
-  fn admit(take by: SignedIn<Text>, given: InPath, edit tx: Tx) -> Viewer {
+pub Viewer is verbs.Caller<Login> {
+  checks = ["current token", "sees the pattern"]
+  fn admit(take by: SignedIn<Login>, given: InPath, edit tx: Tx) -> Viewer {
     claim if succeeds {
-      result.name == old by.id and any find_invitations(_, _, _) returned invitations {
+      result.name == old by.id.name and any find_invitations(_, _, _) returned invitations {
         may_see(result.name, result.pattern, invitations)
       }
     }
 
-    find_visible(edit tx, by, given.id)
+    find_visible(edit tx, confirm(edit tx, by.id), given.id)
   }
 }
 
 // It sends the same statements for a hidden draft as for a missing one.
-fn find_visible(edit tx: Tx, caller: SignedIn<Text>, id: Int) -> Viewer {
+fn find_visible(edit tx: Tx, caller: Member, id: Int) -> Viewer {
   claim if succeeds {
-    result.name == caller.id
-      and may_see(caller.id, result.pattern, result.invitations)
+    result.name == caller.name
+      and may_see(caller.name, result.pattern, result.invitations)
       and any find_invitations(_, _, _) returned invitations { result.invitations == invitations }
   }
 
   found = tx.find<Pattern>(Patterns.rows(), id)
   invitations = find_invitations(edit tx, caller, [id])
-  Viewer { name: caller.id, pattern: visibility.admit(caller.id, found, invitations), invitations }
+  Viewer {
+    name: caller.name,
+    pattern: visibility.admit(caller.name, found, invitations),
+    invitations,
+  }
 }
 
 pub fn Viewer.creases(self) -> sql.Rows<Creases> { creases_of(@pattern).read_only() }
@@ -193,13 +233,13 @@ fn creases_of(pattern: Pattern) -> sql.Writable<Creases, sql.Everyone> {
 
 pub check Designer { pub readonly pattern: Pattern }
 
-pub Designer is verbs.Caller<Text> {
-  checks = ["sees the pattern", "designer"]
-  fn admit(take by: SignedIn<Text>, given: InPath, edit tx: Tx) -> Designer {
-    claim if succeeds { result.pattern.designer == old by.id }
+pub Designer is verbs.Caller<Login> {
+  checks = ["current token", "sees the pattern", "designer"]
+  fn admit(take by: SignedIn<Login>, given: InPath, edit tx: Tx) -> Designer {
+    claim if succeeds { result.pattern.designer == old by.id.name }
 
-    pattern = find_visible(edit tx, by, given.id).pattern
-    if pattern.designer != by.id { fail error.forbidden("only the designer may do that") }
+    pattern = find_visible(edit tx, confirm(edit tx, by.id), given.id).pattern
+    if pattern.designer != by.id.name { fail error.forbidden("only the designer may do that") }
     Designer { pattern }
   }
 }
@@ -222,10 +262,10 @@ fn refuse_published(pattern: Pattern) {
   }
 }
 
-pub fn add_draft(edit tx: Tx, caller: SignedIn<Text>, title: Str, sheet: Sheet) -> OwnDraft {
+pub fn add_draft(edit tx: Tx, caller: Member, title: Str, sheet: Sheet) -> OwnDraft {
   pattern = row.required(tx.execute_one<Pattern>("""
     insert into {Patterns.rows()} (designer, title, width, height)
-    values ({caller.id}, {title}, {sheet.width}, {sheet.height}) returning *
+    values ({caller.name}, {title}, {sheet.width}, {sheet.height}) returning *
     """))
   OwnDraft { pattern }
 }
@@ -259,29 +299,29 @@ data PendingRow is Row { designer: Text, draft: PendingReviews }
 
 // Each of the caller's own drafts, with the reviewers who have yet to approve it. The database only
 // holds approvals of current versions.
-pub fn pending_reviews(caller: SignedIn<Text>, wanted: PageRequest) -> Page<PendingReviews> {
+pub fn pending_reviews(caller: Member, wanted: PageRequest) -> Page<PendingReviews> {
   claim if succeeds {
     any find_pending(_, _) returned page {
       result.items == page.items.map(found => found.draft)
-        and every found in page.items { found.designer == caller.id }
+        and every found in page.items { found.designer == caller.name }
     }
   }
 
   page = find_pending(caller, wanted)
-  if page.items.any(found => found.designer != caller.id) {
+  if page.items.any(found => found.designer != caller.name) {
     fail error.other("the pending reviews had someone else's draft")
   }
 
   Page { items: page.items.map(found => found.draft), next: page.next }
 }
 
-fn find_pending(caller: SignedIn<Text>, wanted: PageRequest) -> Page<PendingRow> {
+fn find_pending(caller: Member, wanted: PageRequest) -> Page<PendingRow> {
   rows: sql.Rows<PendingRow> = """
     select designer, id, title, version, array(
       select reviewer from {Invitations.rows()} left join {Approvals.rows()} using (pattern_id, reviewer)
       where pattern_id = pattern.id and approval.version is null order by reviewer
     ) as awaiting
-    from {Patterns.rows()} where designer = {caller.id} and status = 'draft'
+    from {Patterns.rows()} where designer = {caller.name} and status = 'draft'
     """
   db.page<PendingRow>(rows, "id", wanted)
 }
@@ -290,21 +330,21 @@ fn find_pending(caller: SignedIn<Text>, wanted: PageRequest) -> Page<PendingRow>
 
 pub check Reviewer { pub readonly name: Text, pub readonly pattern: Pattern }
 
-pub Reviewer is verbs.Caller<Text> {
-  checks = ["sees the pattern", "invited"]
-  fn admit(take by: SignedIn<Text>, given: InPath, edit tx: Tx) -> Reviewer {
+pub Reviewer is verbs.Caller<Login> {
+  checks = ["current token", "sees the pattern", "invited"]
+  fn admit(take by: SignedIn<Login>, given: InPath, edit tx: Tx) -> Reviewer {
     claim if succeeds {
-      result.name == old by.id and any find_invitations(_, _, _) returned invitations {
+      result.name == old by.id.name and any find_invitations(_, _, _) returned invitations {
         is_invited(result.name, result.pattern, invitations)
       }
     }
 
-    Viewer { pattern, invitations, .. } = find_visible(edit tx, by, given.id)
-    if not visibility.has_invitation(by.id, pattern, invitations) {
+    Viewer { pattern, invitations, .. } = find_visible(edit tx, confirm(edit tx, by.id), given.id)
+    if not visibility.has_invitation(by.id.name, pattern, invitations) {
       fail error.forbidden("only an invited reviewer may do that")
     }
 
-    Reviewer { name: by.id, pattern }
+    Reviewer { name: by.id.name, pattern }
   }
 }
 

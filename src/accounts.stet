@@ -5,9 +5,9 @@ import server/auth
 import server/db { Tx }
 import server/http { Staff }
 import server/verbs { Verbs }
-import ./access
+import ./access { Login }
 
-pub fn add_routes(edit router: http.Router<Text>) {
+pub fn add_routes(edit router: http.Router<Login>) {
   // A token is never stored, so a retry can't be sent the same one.
   router.change("POST /accounts", add_account, key: :ignored)
   router.change("POST /accounts/:name/token", replace_token, key: :ignored)
@@ -22,7 +22,7 @@ fn is_name(text: Str) -> Bool {
 
 data NewAccount is Json { name: Name }
 
-fn add_account(admin: Staff<Text>, edit tx: Tx, new: NewAccount) -> http.Response {
+fn add_account(admin: Staff<Login>, edit tx: Tx, new: NewAccount) -> http.Response {
   token = auth.new_token()
   added = tx.execute_and_count("""
     insert into {access.accounts_for_admin(admin)} (name, token_hash)
@@ -35,8 +35,8 @@ fn add_account(admin: Staff<Text>, edit tx: Tx, new: NewAccount) -> http.Respons
   http.json_with_token(201, "token", token)
 }
 
-// The account's last token stops working.
-fn replace_token(admin: Staff<Text>, edit tx: Tx, name: Name) -> http.Response {
+// The account's last token stops working, even for a request that has begun (see `access.Member`).
+fn replace_token(admin: Staff<Login>, edit tx: Tx, name: Name) -> http.Response {
   token = auth.new_token()
   accounts = access.accounts_for_admin(admin)
   tx.must_change("update {accounts} set token_hash = {token.hash} where name = {name}")

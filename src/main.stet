@@ -9,7 +9,7 @@ import system
 import server/config
 import server/db { Db }
 import server/http
-import ./access { Rank }
+import ./access { Login, Rank }
 import ./accounts
 import ./crease_rows
 import ./database
@@ -29,7 +29,7 @@ claim never uses access.OwnDraft.creases except [
   crease_rows.load_draft,
 ]
 
-fn add_routes(edit router: http.Router<Text>) {
+fn add_routes(edit router: http.Router<Login>) {
   accounts.add_routes(edit router)
   patterns.add_routes(edit router)
   reviews.add_routes(edit router)

@@ -3,15 +3,15 @@ import error
 import format
 import json { Json }
 import server/db { Page, Tx }
-import server/http { Created, SignedIn }
+import server/http { Created }
 import server/owned
 import server/row
 import server/verbs { Verbs }
-import ./access { Designer, OwnDraft, Pattern, Viewer }
+import ./access { Designer, Login, Member, OwnDraft, Pattern, Viewer }
 import ./crease_rows
 import ./geometry { Crease, Sheet }
 
-pub fn add_routes(edit router: http.Router<Text>) {
+pub fn add_routes(edit router: http.Router<Login>) {
   router.query("GET /patterns", list_patterns)
   router.read("GET /published", list_published)
   router.query("GET /patterns/:id", show_pattern)
@@ -28,11 +28,11 @@ pub fn add_routes(edit router: http.Router<Text>) {
 // Reads a list's `after` and `limit` from the query string.
 pub type Paging = owned.Wanted<100>
 
-fn list_patterns(caller: SignedIn<Text>, edit tx: Tx, paging: Paging) -> Page<Pattern> {
+fn list_patterns(caller: Member, edit tx: Tx, paging: Paging) -> Page<Pattern> {
   access.patterns_of(edit tx, caller, paging.page())
 }
 
-fn list_published(_: SignedIn<Text>, paging: Paging) -> Page<Pattern> {
+fn list_published(_: Member, paging: Paging) -> Page<Pattern> {
   access.published_patterns(paging.page())
 }
 
@@ -55,7 +55,7 @@ type Title = Text
 type CreaseList = List<Crease> where it.size <= max_creases
 data Design is Json { title: Title, sheet: Sheet, creases: CreaseList }
 
-fn add_pattern(caller: SignedIn<Text>, edit tx: Tx, design: Design) -> Created<Pattern> {
+fn add_pattern(caller: Member, edit tx: Tx, design: Design) -> Created<Pattern> {
   claim before crease_rows.insert(_, _, creases) {
     creases == design.creases and geometry.first_flaw(design.sheet, creases) is none
   }

@@ -4,13 +4,13 @@ import json { Json }
 import server/db { Tx }
 import server/http
 import server/verbs { Verbs }
-import ./access { Designer, OwnDraft, Pattern }
+import ./access { Designer, Login, OwnDraft, Pattern }
 import ./crease_rows { StoredDraft }
 import ./folding { Fault }
 import ./geometry { is_drawing }
 import ./vertices { Place, Scale }
 
-pub fn add_routes(edit router: http.Router<Text>) {
+pub fn add_routes(edit router: http.Router<Login>) {
   router.change_after("POST /patterns/:id/publish", check_folding, publish)
 }
 

@@ -2,13 +2,13 @@
 import error
 import json { Json }
 import server/db { Page, Tx }
-import server/http { SignedIn }
+import server/http
 import server/verbs { Verbs }
-import ./access { Designer, PendingReviews, Review, Reviewer, Viewer }
+import ./access { Designer, Login, Member, PendingReviews, Review, Reviewer, Viewer }
 import ./accounts { Name }
 import ./patterns { Paging }
 
-pub fn add_routes(edit router: http.Router<Text>) {
+pub fn add_routes(edit router: http.Router<Login>) {
   router.query("GET /patterns/:id/invitations", list_invitations)
   router.change("POST /patterns/:id/invitations", invite)
   router.change("DELETE /patterns/:id/invitations/:reviewer", withdraw_invitation)
@@ -67,6 +67,6 @@ fn approve(reviewer: Reviewer, edit tx: Tx, new: NewApproval) {
     """)
 }
 
-fn list_pending_reviews(caller: SignedIn<Text>, paging: Paging) -> Page<PendingReviews> {
+fn list_pending_reviews(caller: Member, paging: Paging) -> Page<PendingReviews> {
   access.pending_reviews(caller, paging.page())
 }
