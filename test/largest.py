@@ -122,6 +122,20 @@ def test_designers_at_once(pool):
     list(pool.map(work, range(8)))
 
 
+def test_checks_are_shared(ann, bo):
+    """One designer who asks for many long checks doesn't keep another waiting behind them all."""
+    pattern, requests = lattice(700), 32
+    anns, bos = (f"/patterns/{must(201, who, 'POST', '/patterns', pattern)['id']}" for who in (ann, bo))
+    with ThreadPoolExecutor(requests) as pool:
+        flood = [pool.submit(call, ann, "POST", f"{anns}/publish") for _ in range(requests)]
+        time.sleep(0.3)
+        must(409, bo, "POST", f"{bos}/publish")
+        ahead = sum(request.done() for request in flood)
+        must(200, ann, "PUT", anns, pleats(1))  # So that the checks which are left are quick
+
+    assert ahead <= requests // 4, ahead
+
+
 def test_replacing_a_busy_token():
     """A thief who always has saves in progress can't hold off the replacement of their token."""
     stolen, pattern, thieves = member("victim"), encode(pleats(2000)), 12
@@ -165,6 +179,7 @@ def main():
             test_designers_at_once(pool)
             test_largest_patterns(ann, bo)
             test_edit_during_check(ann, bo, pool)
+        test_checks_are_shared(ann, bo)
         test_replacing_a_busy_token()
     finally:
         server.terminate()
