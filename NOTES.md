@@ -39,6 +39,8 @@
 - A pattern with no inner vertex passes the checks, even if it has no creases.
 - Publishing reports folding faults before a missing approval. A vertex that fails both checks is
   reported for Maekawa's alone.
+- Each copy of the server checks one of a designer's drafts at a time. A request to publish that has
+  waited 20 seconds for its turn gets 429 `busy`.
 - If a draft is edited while it's being checked, publishing gets 409 `not_current`.
 - Nothing limits how many patterns an account has, since only the admin adds accounts. Patterns and
   accounts can't be deleted.

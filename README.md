@@ -84,7 +84,7 @@ is the true angle is only tested, and so is writing a refusal as JSON.
   loaded for it, it still has the version that it had then, and the database has reported an
   approval. That the loaded creases are that version's rests on the database's rules below.
 - A draft that passes is published, unless it was edited meanwhile, the database reports no
-  approval, or a call to the database or for time to compute fails.
+  approval, a call to the database fails, or the server is too busy to check it.
 - Approving succeeds only for the current version of a draft.
 
 **Proved: who sees a draft**
@@ -117,5 +117,6 @@ No proof can see what a SQL statement does, or that signing in found the right c
   and outsiders' replies are compared in pairs of runs that differ only in a draft.
 - That a replaced token stops working on every route, even during a request or a flood of them.
 - Races between edits, invitations, approvals and publishing, and retries after a lost reply.
+- That one designer's long checks don't keep another's waiting.
 - The largest patterns, on the built server. One with 1.5 million vertices takes about a
   second to check.

@@ -3,6 +3,7 @@ import error
 import json { Json }
 import server/db { Tx }
 import server/http
+import server/slots
 import server/verbs { Verbs }
 import ./access { Designer, Login, OwnDraft, Pattern }
 import ./crease_rows { StoredDraft }
@@ -21,18 +22,29 @@ type Findings { checked: StoredDraft, faults: List<Fault> }
       and folding.is_true_report(@checked.pattern.sheet, @checked.creases, @faults)
   }
 
+// This leaves time for the check itself, in the 30 s that a request has.
+const max_wait = 20s
+
 // A dense pattern takes seconds to check, so this runs before the transaction, and lets other
-// requests take turns with it.
+// requests take turns with it. A designer has one check running at a time, so that they can't fill
+// the queue that all designers share.
 fn check_folding(designer: Designer, take _key: http.CallKey, request: http.Request) -> Findings {
   claim if succeeds { result.checked.pattern == designer.pattern }
   claim if fails {
-    designer.pattern.status is :published or db.snapshot failed _ or http.Request.compute failed _
+    designer.pattern.status is :published
+      or slots.run_when_free<Findings> returned none
+      or db.snapshot failed _
+      or http.Request.compute failed _
   }
 
   draft = designer.draft()
-  checked = db.snapshot(tx => crease_rows.load_draft(edit tx, draft))
-  faults = request.compute(() => folding.faults(checked.pattern.sheet, checked.creases))
-  Findings { checked, faults }
+  findings = slots.run_when_free("checks for {draft.pattern.designer}", () => 1, max_wait, () => {
+    checked = db.snapshot(tx => crease_rows.load_draft(edit tx, draft))
+    faults = request.compute(() => folding.faults(checked.pattern.sheet, checked.creases))
+    Findings { checked, faults }
+  })
+
+  findings else fail error.new(429, "too many of your drafts are being checked", code: "busy")
 }
 
 // Faults are reported even without an approval, so a designer can mend them before asking for one.

@@ -136,6 +136,16 @@ def test_checks_are_shared(ann, bo):
     assert ahead <= requests // 4, ahead
 
 
+def test_publishing_a_collection(ann, bo):
+    """A designer's checks wait their turn, so a hundred ordinary ones at once all succeed."""
+    paths = [f"/patterns/{must(201, ann, 'POST', '/patterns', lattice(20))['id']}" for _ in range(100)]
+    for path in paths:
+        must(204, ann, "POST", f"{path}/invitations", {"reviewer": "bo"})
+        must(204, bo, "POST", f"{path}/approvals", {"version": 1})
+    with ThreadPoolExecutor(len(paths)) as pool:
+        list(pool.map(lambda path: must(200, ann, "POST", f"{path}/publish"), paths))
+
+
 def test_replacing_a_busy_token():
     """A thief who always has saves in progress can't hold off the replacement of their token."""
     stolen, pattern, thieves = member("victim"), encode(pleats(2000)), 12
@@ -180,6 +190,7 @@ def main():
             test_largest_patterns(ann, bo)
             test_edit_during_check(ann, bo, pool)
         test_checks_are_shared(ann, bo)
+        test_publishing_a_collection(ann, bo)
         test_replacing_a_busy_token()
     finally:
         server.terminate()
