@@ -238,6 +238,13 @@ pub Designer is verbs.Caller<Login> {
   fn admit(take by: SignedIn<Login>, given: InPath, edit tx: Tx) -> Designer {
     claim if succeeds { result.pattern.designer == old by.id.name }
 
+    // The designer is never turned away from a pattern that was found.
+    claim if fails {
+      confirm failed _
+        or find_visible failed _
+        or any find_visible(_, _, _) returned viewer { viewer.pattern.designer != old by.id.name }
+    }
+
     pattern = find_visible(edit tx, confirm(edit tx, by.id), given.id).pattern
     if pattern.designer != by.id.name { fail error.forbidden("only the designer may do that") }
     Designer { pattern }
@@ -281,6 +288,10 @@ pub fn OwnDraft.invitations(self) -> sql.Writable<Invitations, sql.Everyone> {
 }
 
 pub fn OwnDraft.has_approval(self, edit tx: Tx) -> Bool {
+  claim if succeeds {
+    any Tx.one<Text>(_, _) returned found { result == (found is not none) }
+  }
+
   reviewer = tx.one<Text>("""
     select reviewer from {Approvals.rows()}
     where pattern_id = {@pattern.id} and version = {@pattern.version} limit 1

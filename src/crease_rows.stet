@@ -38,6 +38,11 @@ pub fn clear(edit tx: Tx, draft: OwnDraft) {
 }
 
 pub fn load(edit tx: Tx, rows: sql.Rows<access.Creases>) -> List<Crease> {
+  // Each row that the database returns becomes a crease.
+  claim if succeeds {
+    any Tx.all<CreaseRow>(_, _) returned found { result == found.map(saved => saved.crease()) }
+  }
+
   tx.all<CreaseRow>("select * from {rows} order by position").map(saved => saved.crease())
 }
 
