@@ -9,7 +9,17 @@
   it is its designer, and may invite anyone else.
 - **Who sees a published pattern?** Everyone who is signed in.
 - **Is it a secret that a draft exists?** Only in part. It gets the same 404 as a missing one, but
-  ids count up, so a member can tell from the gaps how many hidden drafts there are.
+  ids count up, so a member can tell from the gaps how many hidden drafts there are. Random ids would
+  hide that, but would change every pattern's address.
+- **Is the admin trusted with drafts?** Yes. They have no special view, but can replace anyone's
+  token, and then see and approve drafts as that person. The log doesn't say whose was replaced.
+- **Is there a limit on what one member stores?** No, since only the admin adds accounts. Patterns
+  and accounts can't be deleted, so a stolen token could fill the database.
+- **Can a reviewer decline an invitation?** No. Only the designer can withdraw it, so any member can
+  add patterns to another's list.
+- **May a blank sheet be published?** Yes. A pattern with no inner vertex passes the checks.
+- **Should creases that nearly meet count as meeting?** They don't, so three that miss one point by
+  less than a unit make three vertices, which fail. Snapping them would move a designer's creases.
 
 ## Rules that must always hold
 1. Nobody sees my draft but me and the reviewers I've invited.
@@ -27,20 +37,17 @@
    even by a request that had already begun. Whoever has the old one can't hold that off.
 
 ## Other rules
-- A name has 1 to 40 of a-z, 0-9, _ and -. A title has 1 to 200 characters, and isn't blank.
-- The admin has no special view of drafts, but can replace any other account's token, and so is
-  trusted. The admin's own token is only ever `ADMIN_TOKEN`.
+- A name has 1 to 40 of a-z, 0-9, _ and -. A title has 1 to 200 characters, and isn't blank. It
+  can't have a NUL, but other control and invisible characters are kept.
+- The admin's own token is only ever `ADMIN_TOKEN`.
 - Every accepted `PUT` is an edit, even if it changes only the title, or nothing. Invitations outlast
   an edit, and inviting someone isn't one.
 - Inviting or approving twice changes nothing. Inviting an unknown name gets 422, so a member can
   find out whether a name has an account.
 - A design is refused with 400 if a crease leaves the sheet, has no length, or overlaps another. A
   draft needn't pass the folding checks to be saved or approved.
-- A pattern with no inner vertex passes the checks, even if it has no creases.
 - Publishing reports folding faults before a missing approval. A vertex that fails both checks is
   reported for Maekawa's alone.
 - Each copy of the server checks one of a designer's drafts at a time. A request to publish that has
   waited 20 seconds for its turn gets 429 `busy`.
 - If a draft is edited while it's being checked, publishing gets 409 `not_current`.
-- Nothing limits how many patterns an account has, since only the admin adds accounts. Patterns and
-  accounts can't be deleted.

@@ -49,7 +49,8 @@ retry a write to a pattern safely, send an `idempotency-key` header.
 
 A refusal is `{error}`, often with a `code`. A draft that you can't see gets 404, and an action that
 isn't yours gets 403. The codes with 409 are `not_current`, `not_approved`, `published` and
-`name_taken`. A pattern that fails a folding check gets 422, with up to 100 vertices:
+`name_taken`, and for an idempotency key, `key_reused` and `already_done`. A pattern that fails a
+folding check gets 422, with up to 100 vertices:
 
     {"error": "some vertices fail a folding check", "code": "folding_check_failed", "faults": [
       {"vertex": {"x": 20, "y": 10}, "check": "kawasaki", "degrees": 90},
@@ -67,8 +68,9 @@ isn't yours gets 403. The codes with 409 are `not_current`, `not_approved`, `pub
 
 ## What's proved, and what's tested
 **Proved: the folding checks**
-- A design is refused for its creases exactly when one leaves the sheet, has no length or overlaps
-  another. Only designs with no such flaw are saved, and the proofs about vertices cover only those.
+- A design within the size limits is refused for its creases exactly when one leaves the sheet, has
+  no length or overlaps another. Neither route that saves a design lets such a flaw through, and the
+  proofs about vertices cover only designs that have none.
 - The checks report nothing exactly when every vertex inside the sheet's edge meets both conditions,
   whichever angle one starts from. No vertex is missed, nor any crease that leaves one. "Vertex" and
   "inside" have their own definitions, at the end of src/vertices.stet, which don't call the code.
@@ -83,8 +85,8 @@ is the true angle is only tested, and so is writing a refusal as JSON.
 - A draft is marked as published only if the checks passed on its sheet and on the creases that were
   loaded for it, it still has the version that it had then, and the database has reported an
   approval. That the loaded creases are that version's rests on the database's rules below.
-- A draft that passes is published, unless it was edited meanwhile, the database reports no
-  approval, a call to the database fails, or the server is too busy to check it.
+- Once a draft has been found for its designer, it's published if it passes, unless it was edited
+  meanwhile, the database reports no approval or fails, or the server is too busy to check it.
 - Approving succeeds only for the current version of a draft.
 
 **Proved: who sees a draft**
@@ -95,7 +97,8 @@ is the true angle is only tested, and so is writing a refusal as JSON.
   does a missing one. That says nothing of timing. Ids count up, so a member can tell how many
   patterns there are.
 
-No proof can see what a SQL statement does, or that signing in found the right caller.
+No proof can see what a SQL statement does, or that signing in found the right caller. Nor is it
+proved that the pattern which is fetched is the one asked for, or that all of its creases are saved.
 
 **Checked on every call**
 - `GET /patterns`, `GET /published` and `GET /pending-reviews` check each row of their page, and
