@@ -1,25 +1,9 @@
 # Notes
 
 ## Open questions about the spec
-- **How many approvals does publishing take?** The spec says "a current approval", so one is
-  enough, even while other invited reviewers have yet to approve.
-- **Can a published pattern be edited?** The spec doesn't say. It can't, so that what's published
-  is always what was approved and checked. Its invitations and approvals are final too.
-- **Are designer and reviewer kinds of account?** Here they're roles on one pattern. Whoever creates
-  it is its designer, and may invite anyone else.
-- **Who sees a published pattern?** Everyone who is signed in.
-- **Is it a secret that a draft exists?** Only in part. It gets the same 404 as a missing one, but
-  ids count up, so a member can tell from the gaps how many hidden drafts there are. Random ids would
-  hide that, but would change every pattern's address.
-- **Is the admin trusted with drafts?** Yes. They have no special view, but can replace anyone's
-  token, and then see and approve drafts as that person. The log doesn't say whose was replaced.
-- **Is there a limit on what one member stores?** No, since only the admin adds accounts. Patterns
-  and accounts can't be deleted, so a stolen token could fill the database.
-- **Can a reviewer decline an invitation?** No. Only the designer can withdraw it, so any member can
-  add patterns to another's list.
-- **May a blank sheet be published?** Yes. A pattern with no inner vertex passes the checks.
-- **Should creases that nearly meet count as meeting?** They don't, so three that miss one point by
-  less than a unit make three vertices, which fail. Snapping them would move a designer's creases.
+- **Which comes first, malformed notes or a 409?** The ticket only puts a stale version before a
+  position that doesn't exist. Here a bad text or number of notes gets 400 first, as a malformed
+  approval does. Then come `not_current`, `published`, and last a bad position, even a negative one.
 
 ## Rules that must always hold
 1. Nobody sees my draft but me and the reviewers I've invited.
@@ -30,13 +14,34 @@
 4. Nothing is published without an approval of its current version.
 5. Nothing is published with a vertex inside the sheet's edge that fails Maekawa's or Kawasaki's
    condition, and a refusal names the vertex and the check.
-6. A published pattern never changes, and nor do its invitations and approvals.
+6. A published pattern never changes, and nor do its invitations, approvals and change requests.
 7. The reviewers I'm told I'm waiting for are exactly those I've invited who haven't approved the
    current version.
 8. Once the admin has been told that my token is replaced, nothing more is saved with the old one,
    even by a request that had already begun. Whoever has the old one can't hold that off.
+9. Nothing is published while my change request is open, even if I ask just as the designer
+   publishes.
+10. Only the designer and I can read my notes, or learn that I asked for changes.
+11. My note always shows the words that I wrote and the crease that I pointed at, however the draft
+    is edited later.
+12. My request is open until I ask again, I approve or my invitation is withdrawn, and then it never
+    changes. An edit doesn't close it.
 
 ## Other rules
+- One approval is enough to publish when no request is open, even while other invited reviewers have
+  yet to approve.
+- Designer and reviewer are roles on one pattern. Whoever creates it is its designer, and may invite
+  anyone else.
+- Everyone who is signed in sees a published pattern.
+- A hidden draft gets the same 404 as a missing one. But ids count up, so a member can tell from the
+  gaps how many there are.
+- The admin is trusted. They have no special view, but can replace anyone's token, and then act as
+  that person. The log doesn't say whose was replaced.
+- There's no limit on what one member stores, and patterns and accounts can't be deleted.
+- A reviewer can't decline an invitation. Only the designer can withdraw it.
+- A pattern with no inner vertex, such as a blank sheet, passes the checks and may be published.
+- Creases that nearly meet don't meet, so three that miss one point by less than a unit make three
+  vertices, which fail.
 - A name has 1 to 40 of a-z, 0-9, _ and -. A title has 1 to 200 characters, and isn't blank. It
   can't have a NUL, but other control and invisible characters are kept.
 - The admin's own token is only ever `ADMIN_TOKEN`.
@@ -46,8 +51,16 @@
   find out whether a name has an account.
 - A design is refused with 400 if a crease leaves the sheet, has no length, or overlaps another. A
   draft needn't pass the folding checks to be saved or approved.
-- Publishing reports folding faults before a missing approval. A vertex that fails both checks is
-  reported for Maekawa's alone.
-- Each copy of the server checks one of a designer's drafts at a time. A request to publish that has
-  waited 20 seconds for its turn gets 429 `busy`.
-- If a draft is edited while it's being checked, publishing gets 409 `not_current`.
+- Asking for changes is refused wherever approving would be. It removes that reviewer's own
+  approval, and isn't an edit.
+- A request has 1 to 20 notes. A note's text has 1 to 1,000 characters (Unicode code points), isn't
+  blank and has no NUL. It's kept untrimmed. A `crease` of null is the same as none.
+- A reviewer whose invitation was withdrawn sees their own requests again if they're invited again,
+  or once the pattern is published.
+- A draft returns to a reviewer's queue when it's edited, even if their request is still open.
+- Publishing reports folding faults, then open requests, then a missing approval. A vertex that
+  fails both checks is reported for Maekawa's alone.
+- Each copy of the server runs one check at a time for each member, whether it's to publish or to
+  see the faults. A request that has waited 20 seconds for its turn gets 429 `busy`.
+- If a draft is edited while it's being checked, publishing gets 409 `not_current`. A request for
+  its faults gets those of the version that was current when its turn came.
