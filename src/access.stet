@@ -13,6 +13,7 @@ import server/row_ids { Id }
 import server/tables
 import server/verbs
 import ./geometry { Sheet }
+import ./notes { Note }
 import ./visibility { Invitation, is_invited, may_see }
 
 // ## Signing in
@@ -141,6 +142,27 @@ fn find_invitations(edit tx: Tx, caller: Member, ids: [Int]) -> List<Invitation>
     """)
 }
 
+// ## Change requests
+
+pub type ChangeRequests {}
+ChangeRequests is tables.Shared { name = "change_request" }
+
+pub type RequestState = open | replaced | resolved | dismissed
+pub RequestState is Json
+pub RequestState is Row
+
+fn requests_on(pattern: Pattern) -> sql.Rows<ChangeRequests> {
+  ChangeRequests.rows().where("pattern_id = {pattern.id}").read_only()
+}
+
+// Does nothing if the reviewer has none open.
+fn close_request(edit tx: Tx, pattern: Pattern, reviewer: Str, state: RequestState) {
+  tx.execute("""
+    update {ChangeRequests.rows()} set state = {state}
+    where pattern_id = {pattern.id} and reviewer = {reviewer} and state = 'open'
+    """)
+}
+
 // ## Lists
 
 // Those that the caller designed or is invited to.
@@ -223,6 +245,25 @@ pub fn Viewer.reviews(self) -> sql.Rows<Review> {
     where pattern_id = {@pattern.id}
     """
   if @name == @pattern.designer { all } else { all.where("reviewer = {@name}") }
+}
+
+pub data RequestRow is Row {
+  place: Int,
+  reviewer: Text,
+  version: Int,
+  state: RequestState,
+  notes: json.AsText<List<Note>>,
+}
+
+// The designer sees every request, and anyone else only their own. A page's cursor shows its last
+// `place`, so that counts only the requests that this viewer sees. A gap would give others away.
+pub fn Viewer.requests(self) -> sql.Rows<RequestRow> {
+  all = requests_on(@pattern)
+  if @name == @pattern.designer {
+    return "select number as place, reviewer, version, state, notes from {all}"
+  }
+
+  "select own_number as place, reviewer, version, state, notes from {all} where reviewer = {@name}"
 }
 
 fn creases_of(pattern: Pattern) -> sql.Writable<Creases, sql.Everyone> {
@@ -359,7 +400,38 @@ pub Reviewer is verbs.Caller<Login> {
   }
 }
 
-pub fn Reviewer.own_approval(self) -> sql.Writable<Approvals, sql.Everyone> {
+// The right to review a draft's current version.
+pub check ReviewedDraft { pub readonly reviewer: Text, pub readonly pattern: Pattern }
+
+// The reviewer says which version they looked at, since the designer may have edited it since.
+pub fn Reviewer.draft(self, version: Int) -> ReviewedDraft {
+  claim succeeds == (version == @pattern.version and @pattern.status is :draft)
+  claim if succeeds { result.reviewer == @name and result.pattern == @pattern }
+
+  if version != @pattern.version {
+    fail error.conflict("the current version is {@pattern.version}", code: "not_current")
+  }
+
   refuse_published(@pattern)
-  Approvals.rows().restrict_to("pattern_id = {@pattern.id} and reviewer = {@name}")
+  ReviewedDraft { reviewer: @name, pattern: @pattern }
+}
+
+pub fn ReviewedDraft.creases(self) -> sql.Rows<Creases> { creases_of(@pattern).read_only() }
+
+pub fn ReviewedDraft.own_approval(self) -> sql.Writable<Approvals, sql.Everyone> {
+  Approvals.rows().restrict_to("pattern_id = {@pattern.id} and reviewer = {@reviewer}")
+}
+
+// This replaces any that the reviewer has open.
+pub fn ReviewedDraft.open_request(self, edit tx: Tx, notes: List<Note>) {
+  close_request(edit tx, @pattern, @reviewer, :replaced)
+  all = requests_on(@pattern)
+  own = all.where("reviewer = {@reviewer}")
+  tx.execute("""
+    insert into {ChangeRequests.rows()} (pattern_id, number, reviewer, own_number, version, notes)
+    values (
+      {@pattern.id}, (select coalesce(max(number), 0) + 1 from {all}),
+      {@reviewer}, (select coalesce(max(own_number), 0) + 1 from {own}),
+      {@pattern.version}, {json.AsText(notes)})
+    """)
 }

@@ -180,5 +180,36 @@ pub Migrations is db.Schema {
       "(new.id, new.designer) = (old.id, old.designer)",
     ),
     db_rules.on_delete("patterns_are_never_deleted", "pattern", "false"),
+
+    // A request outlasts its version and its invitation, so it has no key to either. `number`
+    // counts the requests on its pattern, and `own_number` those of them that are its reviewer's.
+    db.step(
+      "create_change_request",
+      """
+        create table change_request (
+          pattern_id bigint not null references pattern,
+          number bigint not null,
+          reviewer text not null references account,
+          own_number bigint not null,
+          version bigint not null,
+          notes jsonb not null,
+          state text not null default 'open'
+            check (state in ('open', 'replaced', 'resolved', 'dismissed')),
+          primary key (pattern_id, number),
+          unique (pattern_id, reviewer, own_number));
+        create unique index one_open_request on change_request (pattern_id, reviewer)
+          where state = 'open'
+        """,
+    ),
+    db_rules.on_update(
+      "requests_are_only_closed",
+      "change_request",
+      """
+        old.state = 'open'
+          and (new.pattern_id, new.number, new.reviewer, new.own_number, new.version, new.notes)
+            = (old.pattern_id, old.number, old.reviewer, old.own_number, old.version, old.notes)
+        """,
+    ),
+    db_rules.on_delete("requests_are_never_deleted", "change_request", "false"),
   ]
 }

@@ -11,6 +11,7 @@ import server/db { Db }
 import server/http
 import ./access { Login, Rank }
 import ./accounts
+import ./change_requests
 import ./crease_rows
 import ./database
 import ./patterns
@@ -33,6 +34,7 @@ fn add_routes(edit router: http.Router<Login>) {
   accounts.add_routes(edit router)
   patterns.add_routes(edit router)
   reviews.add_routes(edit router)
+  change_requests.add_routes(edit router)
   publishing.add_routes(edit router)
   router.health("/healthz", () => true)
 }

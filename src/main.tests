@@ -9,6 +9,7 @@ import server/db { Db, Schema }
 import server/scenarios { Reply, TestClient, anonymous, as_user, kill, start, wait }
 import server/test_db
 import server/two_worlds
+import ./change_requests { ChangeRequest }
 import ./drawings { line, square }
 import ./geometry { Crease }
 
@@ -493,6 +494,153 @@ test "when publishing races an invitation and an approval, each is saved before 
   })
 }
 
+// ## Change requests
+
+data Studio { path: Text, ann: TestClient, bo: TestClient, cy: TestClient, di: TestClient }
+
+// Ann has one draft, and has invited Bo and Cy, but not Di.
+fn studio() -> Studio {
+  ann = member("ann")
+  path = add_draft(ann)
+  (bo, cy) = (invited(ann, path, "bo"), invited(ann, path, "cy"))
+  Studio { path, ann, bo, cy, di: member("di") }
+}
+
+const two_notes: Str = `[{"text":"Make this vertical","crease":2},{"text":"Name the model"}]`
+
+const two_notes_shown: Text = `[{"text":"Make this vertical","crease":2,`
+  + `"line":{"from":{"x":0,"y":50},"to":{"x":100,"y":50},"fold":"mountain"}},`
+  + `{"text":"Name the model"}]`
+
+fn ask(reviewer: TestClient, path: Str, version: Int = 1, notes: Str = two_notes) -> Reply {
+  reviewer.post("{path}/change-requests", `{"version":` + "{version}" + `,"notes":` + notes + "}")
+}
+
+// `text` goes into the JSON as it is, so it may have escapes.
+fn same_notes(count: Size, text: Str) -> Text {
+  "[" + List.filled(count, `{"text":"` + text + `"}`).join(",") + "]"
+}
+
+fn note_on(crease: Int) -> Text { `[{"text":"Here","crease":` + "{crease}}]" }
+
+fn states(page: Reply) -> List<Text> {
+  items = json.decode<List<ChangeRequest>>(page.json_at("items"))
+  items.map(request => "{request.reviewer} {request.state.name}")
+}
+
+// The reviewer and the state of each request that the client is shown.
+fn requests(client: TestClient, path: Str) -> List<Text> {
+  states(client.get("{path}/change-requests"))
+}
+
+test "asking for changes removes only that reviewer's approval, and isn't an edit" {
+  with_server(() => {
+    Studio { path, ann, bo, cy, .. } = studio()
+    _ = (approve(bo, path), approve(cy, path))
+    expect ask(bo, path).status() == 204
+    expect ann.get(path).int_at("version") == 1
+    expect reviews(ann, path) == [("bo", false), ("cy", true)]
+  })
+}
+
+test "a request stays open after an edit, and shows the crease as it was" {
+  with_server(() => {
+    Studio { path, ann, bo, .. } = studio()
+    _ = ask(bo, path)
+    for creases in [waterbomb.reversed(), []] {
+      expect ann.put(path, design("Edited", creases)).status() == 200
+      for reader in [ann, bo] {
+        expect reader.get("{path}/change-requests").json_at("items")
+          == `[{"reviewer":"bo","version":1,"state":"open","notes":` + two_notes_shown + "}]"
+      }
+    }
+  })
+}
+
+test "asking is refused wherever approving is, in the same words" {
+  crease = each(2, 3, -1)  // These refusals come before that of a bad position.
+  with_server(() => {
+    Studio { path, ann, bo, cy, di } = studio()
+    for (client, version, status) in [(ann, 1, 403), (di, 1, 404), (bo, 0, 409), (bo, 2, 409)] {
+      refusal = ask(client, path, version, note_on(crease))
+      expect refusal.status() == status and refusal.body == approve(client, path, version).body
+    }
+
+    _ = (approve(bo, path), publish(ann, path))
+    for (client, version, status) in [(ann, 1, 403), (di, 1, 403), (cy, 1, 409), (cy, 2, 409)] {
+      refusal = ask(client, path, version, note_on(crease))
+      expect refusal.status() == status and refusal.body == approve(client, path, version).body
+    }
+
+    expect requests(ann, path) == []
+  })
+}
+
+test "bad notes are refused by their field, and change nothing" {
+  with_server(() => {
+    Studio { path, ann, bo, .. } = studio()
+    _ = approve(bo, path)
+    for (notes, field) in [
+      (same_notes(0, "Fix"), "notes"),
+      (same_notes(21, "Fix"), "notes"),
+      (same_notes(1, ""), "notes[0].text"),
+      (same_notes(1, "   "), "notes[0].text"),
+      (same_notes(1, `\u3000\n`), "notes[0].text"),
+      (same_notes(1, "a".repeat(1_001)), "notes[0].text"),
+      (same_notes(1, `a\u0000`), "notes[0].text"),
+      (note_on(-1), "notes[0].crease"),
+      (note_on(3), "notes[0].crease"),
+      (note_on(Int.max_value()), "notes[0].crease"),
+      (two_notes.replace(`model"`, `model","crease":3`), "notes[1].crease"),
+    ] {
+      refusal = ask(bo, path, 1, notes)
+      expect refusal.status() == 400 and refusal.text_at("field") == field
+    }
+
+    expect reviews(bo, path) == [("bo", true)] and requests(ann, path) == []
+  })
+}
+
+test "the longest notes read back whole, in any script" {
+  (escaped, letter) = each((`\u9db4`, "鶴"), (`\ud83e\udda2`, "🦢"), (`\"`, `"`))
+  with_server(() => {
+    Studio { path, ann, bo, .. } = studio()
+    expect ask(bo, path, 1, same_notes(20, escaped.repeat(1_000))).status() == 204
+    page = ann.get("{path}/change-requests")
+    expect page.int_at("items.0.notes.size") == 20
+    for at in 0..20 {
+      expect page.text_at("items.0.notes.{at}.text") == letter.repeat(1_000)
+    }
+  })
+}
+
+test "requests are paged oldest first, and only the designer sees other people's" {
+  with_server(() => {
+    Studio { path, ann, bo, cy, di } = studio()
+    for reviewer in [bo, cy, bo, bo] { _ = ask(reviewer, path) }
+    list = "{path}/change-requests?limit=2"
+    (anns, bos) = (ann.get(list), bo.get(list))
+    expect states(anns) == ["bo replaced", "cy open"]
+    expect states(ann.get("{list}&after={anns.text_at("next")}")) == ["bo replaced", "bo open"]
+    expect states(bos) == ["bo replaced", "bo replaced"]
+    expect states(bo.get("{list}&after={bos.text_at("next")}")) == ["bo open"]
+    expect requests(cy, path) == ["cy open"] and di.get(list).status() == 404
+  })
+}
+
+test "requests that arrive together are all kept, and each reviewer has one open" {
+  with_server(() => {
+    Studio { path, ann, bo, cy, .. } = studio()
+    statuses = simulate(only: [], () => tasks.map_index(3, i => {
+      ask(if i == 0 { cy } else { bo }, path).status()
+    }))
+
+    expect statuses == [204, 204, 204]
+    expect requests(ann, path).sorted() == ["bo open", "bo replaced", "cy open"]
+    expect requests(bo, path) == ["bo replaced", "bo open"]
+  })
+}
+
 // ## A token that's replaced during a request
 
 // The client takes two seconds to send its body, and halfway through the admin replaces its token.
@@ -847,6 +995,19 @@ test "the database refuses to delete a pattern, or to give it another id or desi
   })
 }
 
+test "the database refuses to reword, reopen or delete a request" {
+  with_server(() => {
+    Studio { path, bo, .. } = studio()
+    _ = (ask(bo, path), ask(bo, path))
+    rule = "requests_are_only_closed"
+    expect breaks(rule, "update change_request set notes = '[]' where state = 'open'")
+    expect breaks(rule, "update change_request set reviewer = 'cy' where state = 'open'")
+    expect breaks(rule, "update change_request set state = 'resolved' where state = 'replaced'")
+    expect breaks("requests_are_never_deleted", "delete from change_request")
+    expect breaks("one_open_request", "insert into change_request values (1, 3, 'bo', 3, 1, '[]')")
+  })
+}
+
 // ## Every route
 
 fn set_up_studio(name: Str) -> Customer {
@@ -855,8 +1016,12 @@ fn set_up_studio(name: Str) -> Customer {
   _ = designer.put(crane, design("{name}'s crane"))
   reviewer = invited(designer, crane, "{name}-reviewer")
   leaver = invited(designer, crane, "{name}-leaver")
+  for _ in 0..2 {
+    _ = ask(reviewer, crane, 2, two_notes.replace("the model", "{name}'s wing"))
+  }
+
   _ = approve(reviewer, crane, 2)
-  for list in ["/patterns", "/pending-reviews", "{crane}/invitations"] {
+  for list in ["/patterns", "/pending-reviews", "{crane}/invitations", "{crane}/change-requests"] {
     _ = designer.get("{list}?after={designer.get("{list}?limit=1").text_at("next")}")
   }
 
@@ -915,6 +1080,7 @@ const short_pages: List<Text> = [
 fn try_each_write(client: TestClient, path: Str) {
   _ = (client.put(path, design("Mine")), publish(client, path), approve(client, path))
   _ = (invite(client, path, "cy"), client.delete("{path}/invitations/cy"))
+  _ = ask(client, path)
 }
 
 test "no reply tells an outsider whether a draft exists" {

@@ -47,7 +47,6 @@ fn withdraw_invitation(designer: Designer, edit tx: Tx, reviewer: Name) {
 
 // ## Approvals
 
-// The reviewer says which version they looked at, since the designer may have edited it since.
 data NewApproval is Json { version: Int }
 
 fn approve(reviewer: Reviewer, edit tx: Tx, new: NewApproval) {
@@ -55,14 +54,10 @@ fn approve(reviewer: Reviewer, edit tx: Tx, new: NewApproval) {
     new.version == reviewer.pattern.version and reviewer.pattern.status is :draft
   }
 
-  pattern = reviewer.pattern
-  if new.version != pattern.version {
-    fail error.conflict("the current version is {pattern.version}", code: "not_current")
-  }
-
+  draft = reviewer.draft(new.version)
   tx.execute("""
-    insert into {reviewer.own_approval()} (pattern_id, reviewer, version)
-    values ({pattern.id}, {reviewer.name}, {new.version})
+    insert into {draft.own_approval()} (pattern_id, reviewer, version)
+    values ({draft.pattern.id}, {draft.reviewer}, {new.version})
     on conflict (pattern_id, reviewer) do nothing
     """)
 }
