@@ -345,6 +345,11 @@ pub fn OwnDraft.clear_approvals(self, edit tx: Tx) {
   tx.execute("delete from {Approvals.rows()} where pattern_id = {@pattern.id}")
 }
 
+// A designer may dismiss a request, but never resolve one.
+pub fn OwnDraft.dismiss_request(self, edit tx: Tx, reviewer: Str) {
+  close_request(edit tx, @pattern, reviewer, :dismissed)
+}
+
 pub data PendingReviews is Json, Row { id: Int, title: Text, version: Int, awaiting: List<Text> }
 
 data PendingRow is Row { designer: Text, draft: PendingReviews }
@@ -434,4 +439,8 @@ pub fn ReviewedDraft.open_request(self, edit tx: Tx, notes: List<Note>) {
       {@reviewer}, (select coalesce(max(own_number), 0) + 1 from {own}),
       {@pattern.version}, {json.AsText(notes)})
     """)
+}
+
+pub fn ReviewedDraft.resolve_request(self, edit tx: Tx) {
+  close_request(edit tx, @pattern, @reviewer, :resolved)
 }

@@ -211,5 +211,18 @@ pub Migrations is db.Schema {
         """,
     ),
     db_rules.on_delete("requests_are_never_deleted", "change_request", "false"),
+
+    // So no route can approve, or withdraw an invitation, and forget to close the request.
+    db_rules.always(
+      "open_request_awaits_its_reviewer",
+      "change_request",
+      """
+        state <> 'open' or (
+          exists (select 1 from invitation
+            where pattern_id = change_request.pattern_id and reviewer = change_request.reviewer)
+          and not exists (select 1 from approval
+            where pattern_id = change_request.pattern_id and reviewer = change_request.reviewer))
+        """,
+    ),
   ]
 }

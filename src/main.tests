@@ -628,6 +628,75 @@ test "requests are paged oldest first, and only the designer sees other people's
   })
 }
 
+test "approving resolves only that reviewer's request, with or without an edit between" {
+  version = each(1, 2)
+  with_server(() => {
+    Studio { path, ann, bo, cy, .. } = studio()
+    _ = (ask(bo, path), ask(cy, path))
+    if version == 2 { _ = ann.put(path, design("Edited")) }
+    expect approve(bo, path, version - 1).status() == 409 and requests(bo, path) == ["bo open"]
+    expect approve(bo, path, version).status() == 204
+    expect requests(ann, path) == ["bo resolved", "cy open"]
+
+    _ = (ask(bo, path, version), ann.delete("{path}/invitations/bo"))
+    expect requests(ann, path) == ["bo resolved", "cy open", "bo dismissed"]
+  })
+}
+
+test "withdrawing an invitation dismisses its open request, and a new one doesn't reopen it" {
+  with_server(() => {
+    Studio { path, ann, bo, cy, .. } = studio()
+    for reviewer in [cy, bo, bo] { _ = ask(reviewer, path) }
+    expect requests(ann, path) == ["cy open", "bo replaced", "bo open"]
+
+    for name in ["bo", "cy"] { _ = ann.delete("{path}/invitations/{name}") }
+    _ = invite(ann, path, "bo")
+    expect requests(ann, path) == ["cy dismissed", "bo replaced", "bo dismissed"]
+    expect requests(bo, path) == ["bo replaced", "bo dismissed"]
+    expect cy.get("{path}/change-requests").status() == 404
+    expect publish(ann, path).text_at("code") == "not_approved"
+  })
+}
+
+test "a request stays private once its pattern is published" {
+  with_server(() => {
+    Studio { path, ann, bo, cy, di } = studio()
+    _ = ask(bo, path)
+    expect requests(cy, path) == [] and di.get("{path}/change-requests").status() == 404
+
+    _ = approve(bo, path)
+    expect publish(ann, path).status() == 200
+    for reader in [ann, bo] { expect requests(reader, path) == ["bo resolved"] }
+    for reader in [cy, di, admin()] { expect requests(reader, path) == [] }
+    refusal = ask(cy, path)
+    expect refusal.status() == 409 and refusal.text_at("code") == "published"
+  })
+}
+
+test "a late retry of asking doesn't undo the approval that followed it" {
+  with_server(() => {
+    Studio { path, ann, bo, .. } = studio()
+    retrying = bo.with_header("idempotency-key", "k")
+    _ = simulate(only: [:lost_reply], () => ask(retrying, path))
+    expect ask(retrying, path).status() == 204
+    _ = approve(bo, path)
+    expect ask(retrying, path).status() == 204
+    expect requests(ann, path) == ["bo resolved"] and reviews(bo, path) == [("bo", true)]
+  })
+}
+
+test "a request that races the withdrawal of its invitation is never left open" {
+  with_server(() => {
+    Studio { path, ann, bo, .. } = studio()
+    statuses = simulate(only: [], () => tasks.map_index(2, i => {
+      if i == 0 { ann.delete("{path}/invitations/bo").status() } else { ask(bo, path).status() }
+    }))
+
+    expect statuses == [204, 204] or statuses == [204, 404]
+    expect requests(ann, path) == if statuses[1] == 204 { ["bo dismissed"] } else { [] }
+  })
+}
+
 test "requests that arrive together are all kept, and each reviewer has one open" {
   with_server(() => {
     Studio { path, ann, bo, cy, .. } = studio()
@@ -1005,6 +1074,18 @@ test "the database refuses to reword, reopen or delete a request" {
     expect breaks(rule, "update change_request set state = 'resolved' where state = 'replaced'")
     expect breaks("requests_are_never_deleted", "delete from change_request")
     expect breaks("one_open_request", "insert into change_request values (1, 3, 'bo', 3, 1, '[]')")
+  })
+}
+
+test "the database refuses an open request whose reviewer has approved, or isn't invited" {
+  with_server(() => {
+    Studio { path, bo, cy, .. } = studio()
+    _ = (ask(bo, path), approve(cy, path))
+    rule = "open_request_awaits_its_reviewer"
+    expect breaks(rule, "insert into approval values (1, 'bo', 1)")
+    expect breaks(rule, "delete from invitation where reviewer = 'bo'")
+    expect breaks(rule, "insert into change_request values (1, 2, 'cy', 1, 1, '[]')")
+    expect breaks(rule, "insert into change_request values (1, 2, 'di', 1, 1, '[]')")
   })
 }
 

@@ -42,7 +42,9 @@ fn invite(designer: Designer, edit tx: Tx, new: NewInvitation) {
 
 // Their approval goes with it.
 fn withdraw_invitation(designer: Designer, edit tx: Tx, reviewer: Name) {
-  tx.must_change("delete from {designer.draft().invitations()} where reviewer = {reviewer}")
+  draft = designer.draft()
+  draft.dismiss_request(edit tx, reviewer)
+  tx.must_change("delete from {draft.invitations()} where reviewer = {reviewer}")
 }
 
 // ## Approvals
@@ -55,6 +57,7 @@ fn approve(reviewer: Reviewer, edit tx: Tx, new: NewApproval) {
   }
 
   draft = reviewer.draft(new.version)
+  draft.resolve_request(edit tx)
   tx.execute("""
     insert into {draft.own_approval()} (pattern_id, reviewer, version)
     values ({draft.pattern.id}, {draft.reviewer}, {new.version})
