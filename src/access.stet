@@ -345,6 +345,17 @@ pub fn OwnDraft.clear_approvals(self, edit tx: Tx) {
   tx.execute("delete from {Approvals.rows()} where pattern_id = {@pattern.id}")
 }
 
+// The sorted names of the reviewers who have a request open, on any version.
+pub fn OwnDraft.objectors(self, edit tx: Tx) -> List<Text> {
+  claim if succeeds {
+    any Tx.all<Text>(_, _) returned found { result == found }
+  }
+
+  tx.all<Text>(
+    "select reviewer from {requests_on(@pattern)} where state = 'open' order by reviewer"
+  )
+}
+
 // A designer may dismiss a request, but never resolve one.
 pub fn OwnDraft.dismiss_request(self, edit tx: Tx, reviewer: Str) {
   close_request(edit tx, @pattern, reviewer, :dismissed)

@@ -224,5 +224,20 @@ pub Migrations is db.Schema {
             where pattern_id = change_request.pattern_id and reviewer = change_request.reviewer))
         """,
     ),
+
+    // Only an open request can change, so a published pattern's requests are final.
+    db_rules.always(
+      "published_has_no_open_request",
+      "pattern",
+      """
+        status = 'draft'
+          or not exists (select 1 from change_request where pattern_id = pattern.id and state = 'open')
+        """,
+    ),
+    db_rules.on_insert(
+      "published_gains_no_request",
+      "change_request",
+      "(select status from pattern where id = new.pattern_id) = 'draft'",
+    ),
   ]
 }

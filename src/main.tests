@@ -710,6 +710,65 @@ test "requests that arrive together are all kept, and each reviewer has one open
   })
 }
 
+// ## Publishing with a request open
+
+fn expect_objectors(refusal: Reply, names: [Str]) {
+  expect refusal.status() == 409 and refusal.text_at("code") == "changes_requested"
+  expect refusal.json_at("reviewers") == json.encode(names)
+}
+
+test "another's approval doesn't let a draft be published until the request is resolved" {
+  with_server(() => {
+    Studio { path, ann, bo, cy, .. } = studio()
+    _ = (approve(bo, path), approve(cy, path), ask(bo, path))
+    retrying = ann.with_header("idempotency-key", "k")  // A refusal isn't kept under its key.
+    expect_objectors(publish(retrying, path), ["bo"])
+
+    _ = approve(bo, path)
+    expect requests(ann, path) == ["bo resolved"] and publish(retrying, path).status() == 200
+  })
+}
+
+test "an edit doesn't get round an open request" {
+  with_server(() => {
+    Studio { path, ann, bo, cy, .. } = studio()
+    _ = (ask(bo, path), ann.put(path, design("Blank", [])))
+    expect approve(cy, path, 2).status() == 204
+    expect_objectors(publish(ann, path), ["bo"])
+  })
+}
+
+test "publishing reports faults, then open requests, then a missing approval" {
+  with_server(() => {
+    Studio { path, ann, bo, cy, .. } = studio()
+    for reviewer in [cy, bo, bo] { _ = ask(reviewer, path) }
+    _ = ann.put(path, design("Loose", loose_end))
+    expect publish(ann, path).text_at("code") == "folding_check_failed"
+
+    _ = ann.put(path, design("Mended"))
+    expect_objectors(publish(ann, path), ["bo", "cy"])
+
+    for name in ["bo", "cy"] { _ = ann.delete("{path}/invitations/{name}") }
+    expect publish(ann, path).text_at("code") == "not_approved"
+  })
+}
+
+test "when publishing races a request for changes, just one succeeds" {
+  with_server(() => {
+    Studio { path, ann, bo, cy, .. } = studio()
+    _ = approve(cy, path)
+    statuses = simulate(only: [], () => tasks.map_index(2, i => {
+      if i == 0 { publish(ann, path).status() } else { ask(bo, path).status() }
+    }))
+
+    if ann.get(path).text_at("status") == "published" {
+      expect statuses == [200, 409] and requests(ann, path) == []
+    } else {
+      expect statuses == [409, 204] and requests(ann, path) == ["bo open"]
+    }
+  })
+}
+
 // ## A token that's replaced during a request
 
 // The client takes two seconds to send its body, and halfway through the admin replaces its token.
@@ -1086,6 +1145,35 @@ test "the database refuses an open request whose reviewer has approved, or isn't
     expect breaks(rule, "delete from invitation where reviewer = 'bo'")
     expect breaks(rule, "insert into change_request values (1, 2, 'cy', 1, 1, '[]')")
     expect breaks(rule, "insert into change_request values (1, 2, 'di', 1, 1, '[]')")
+  })
+}
+
+test "the database refuses to publish over an open request, or to change the requests afterward" {
+  with_server(() => {
+    Studio { path, ann, bo, cy, .. } = studio()
+    _ = (ask(bo, path), approve(cy, path))
+    expect breaks("published_has_no_open_request", "update pattern set status = 'published'")
+
+    _ = (approve(bo, path), publish(ann, path))
+    expect breaks("requests_are_only_closed", "update change_request set state = 'dismissed'")
+    expect breaks(
+      "published_gains_no_request",
+      "insert into change_request values (1, 2, 'cy', 1, 1, '[]', 'resolved')",
+    )
+  })
+}
+
+test "a database from before change requests carries on, with none" {
+  steps = database.Migrations.steps[..25]
+  inserts: List<Sql> = [
+    "insert into account (name) values ('bo')",
+    "insert into pattern (designer, title, width, height) values ('admin', 'Old', 100, 100)",
+    "insert into invitation values (1, 'bo')",
+    "insert into approval values (1, 'bo', 1)",
+  ]
+  test_db.run(main, steps, inserts: inserts, () => {
+    expect requests(admin(), "/patterns/1") == []
+    expect publish(admin(), "/patterns/1").status() == 200
   })
 }
 

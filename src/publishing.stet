@@ -3,6 +3,7 @@ import error
 import json { Json }
 import server/db { Tx }
 import server/http
+import server/row_ids
 import server/slots
 import server/verbs { Verbs }
 import ./access { Designer, Login, OwnDraft, Pattern }
@@ -62,10 +63,20 @@ fn publish(designer: Designer, edit tx: Tx, findings: Findings) -> Verdict {
     if is_drawing(checked.creases) { folding.is_sound(published.pattern.sheet, checked.creases) }
   }
 
-  // A sound draft is published, unless the database reports no approval, or fails.
+  claim before mark_published(_, published) {
+    any OwnDraft.objectors(asked, _) returned names {
+      asked.pattern == published.pattern and names.is_empty()
+    }
+  }
+
+  // A sound draft is published, unless the database reports an open request or no approval, or
+  // fails.
+  claim before OwnDraft.objectors(asked, _) { asked.pattern == designer.pattern }
   claim before OwnDraft.has_approval(asked, _) { asked.pattern == designer.pattern }
   claim if is_current_draft and findings.faults.is_empty() {
     (succeeds and mark_published returned _)
+      or (any OwnDraft.objectors(_, _) returned names { not names.is_empty() })
+      or OwnDraft.objectors failed _
       or OwnDraft.has_approval returned false
       or OwnDraft.has_approval failed _
   }
@@ -80,7 +91,15 @@ fn publish(designer: Designer, edit tx: Tx, findings: Findings) -> Verdict {
       }
   }
 
-  claim if succeeds { (result is :published(_)) == findings.faults.is_empty() }
+  // Open requests are reported with all of their reviewers, whether or not there's an approval.
+  claim every OwnDraft.objectors(_, _) returned names {
+    if not names.is_empty() {
+      succeeds and result is :changes_requested(told) and told.names == names
+    }
+  }
+
+  claim if succeeds { (result is :refused(_)) == not findings.faults.is_empty() }
+  claim if succeeds { (result is :published(_)) == (mark_published returned _) }
 
   draft = designer.draft()
   if findings.checked.pattern != draft.pattern {
@@ -88,6 +107,8 @@ fn publish(designer: Designer, edit tx: Tx, findings: Findings) -> Verdict {
   }
 
   if not findings.faults.is_empty() { return :refused(findings.faults.map(describe)) }
+  names = draft.objectors(edit tx)
+  if not names.is_empty() { return :changes_requested(Objectors { names }) }
   if not draft.has_approval(edit tx) {
     fail error.conflict("no reviewer has approved the current version", code: "not_approved")
   }
@@ -104,7 +125,11 @@ fn mark_published(edit tx: Tx, draft: OwnDraft) -> Pattern {
 
 // ## The reply
 
-type Verdict = published(Pattern) | refused(List<FaultView>)
+type Verdict = published(Pattern) | refused(List<FaultView>) | changes_requested(Objectors)
+
+// A refusal isn't kept for repeats, so these names need no ids.
+data Objectors { names: List<Text> }
+Objectors is row_ids.Searchable { skip names }
 
 Verdict is http.Reply {
   fn respond(take self) -> http.Response {
@@ -116,6 +141,14 @@ Verdict is http.Reply {
           .put("error", "some vertices fail a folding check")
           .put("code", "folding_check_failed")
           .put("faults", faults)
+          .finish(),
+      )
+      :changes_requested(reviewers) => http.json(
+        409,
+        json.object()
+          .put("error", "some reviewers have asked for changes")
+          .put("code", "changes_requested")
+          .put("reviewers", reviewers.names)
           .finish(),
       )
     }
