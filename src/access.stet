@@ -196,6 +196,29 @@ pub fn published_patterns(wanted: PageRequest) -> Page<Pattern> {
   page
 }
 
+// The drafts that the caller is invited to, and whose current version they have yet to answer.
+pub fn review_queue(edit tx: Tx, caller: Member, wanted: PageRequest) -> Page<Pattern> {
+  claim if succeeds {
+    any find_invitations(_, _, _) returned invitations {
+      every pattern in result.items { may_see(caller.name, pattern, invitations) }
+    }
+  }
+
+  rows = Patterns.rows().where("""
+    status = 'draft'
+      and id in (select pattern_id from {Invitations.rows()} where reviewer = {caller.name})
+      and not exists (select 1 from {Approvals.rows()}
+        where pattern_id = pattern.id and reviewer = {caller.name})
+      and not exists (select 1 from {ChangeRequests.rows()}
+        where pattern_id = pattern.id and reviewer = {caller.name}
+          and state = 'open' and change_request.version = pattern.version)
+    """)
+  page = tx.page<Pattern>(rows, "id", wanted)
+  invitations = find_invitations(edit tx, caller, page.items.map(pattern => pattern.id.value))
+  visibility.check_list(caller.name, page.items, invitations)
+  page
+}
+
 // ## Viewers
 // A handler that takes one of these callers runs only if they have that part in the path's pattern.
 
@@ -361,12 +384,18 @@ pub fn OwnDraft.dismiss_request(self, edit tx: Tx, reviewer: Str) {
   close_request(edit tx, @pattern, reviewer, :dismissed)
 }
 
-pub data PendingReviews is Json, Row { id: Int, title: Text, version: Int, awaiting: List<Text> }
+pub data PendingReviews is Json, Row {
+  id: Int,
+  title: Text,
+  version: Int,
+  awaiting: List<Text>,
+  changes_requested: List<Text>,
+}
 
 data PendingRow is Row { designer: Text, draft: PendingReviews }
 
-// Each of the caller's own drafts, with the reviewers who have yet to approve it. The database only
-// holds approvals of current versions.
+// Each of the caller's own drafts, with the reviewers who have yet to approve it, and those who
+// have a request open. The database only holds approvals of current versions.
 pub fn pending_reviews(caller: Member, wanted: PageRequest) -> Page<PendingReviews> {
   claim if succeeds {
     any find_pending(_, _) returned page {
@@ -388,7 +417,10 @@ fn find_pending(caller: Member, wanted: PageRequest) -> Page<PendingRow> {
     select designer, id, title, version, array(
       select reviewer from {Invitations.rows()} left join {Approvals.rows()} using (pattern_id, reviewer)
       where pattern_id = pattern.id and approval.version is null order by reviewer
-    ) as awaiting
+    ) as awaiting, array(
+      select reviewer from {ChangeRequests.rows()}
+      where pattern_id = pattern.id and state = 'open' order by reviewer
+    ) as changes_requested
     from {Patterns.rows()} where designer = {caller.name} and status = 'draft'
     """
   db.page<PendingRow>(rows, "id", wanted)

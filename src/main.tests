@@ -769,6 +769,54 @@ test "when publishing races a request for changes, just one succeeds" {
   })
 }
 
+// ## Whose turn it is
+
+fn queue(client: TestClient) -> List<Text> { titles(client.get("/review-queue")) }
+
+test "a designer is told who has a request open on each draft, and still awaits them" {
+  with_server(() => {
+    Studio { path, ann, bo, cy, .. } = studio()
+    _ = (add_draft(ann, "Other"), approve(bo, path), approve(cy, path), ask(bo, path))
+    expect ann.get("/pending-reviews").json_at("items")
+      == `[{"id":1,"title":"Base","version":1,"awaiting":["bo"],"changes_requested":["bo"]},`
+        + `{"id":2,"title":"Other","version":1,"awaiting":[],"changes_requested":[]}]`
+
+    _ = (ask(cy, path), ask(bo, path), ann.put(path, design("Edited")))
+    expect ann.get("/pending-reviews").json_at("items.0.changes_requested") == `["bo","cy"]`
+  })
+}
+
+test "a draft is in a reviewer's queue until they answer its current version, or it's published" {
+  with_server(() => {
+    Studio { path, ann, bo, cy, di } = studio()
+    expect queue(bo) == ["Base"] and queue(cy) == ["Base"] and queue(ann) == [] and queue(di) == []
+
+    _ = (ask(bo, path), approve(cy, path))
+    expect queue(bo) == [] and queue(cy) == []
+
+    _ = ann.put(path, design("Base"))
+    for reviewer in [bo, cy] {
+      expect reviewer.get("/review-queue").json_at("items")
+        == `[{"id":1,"designer":"ann","title":"Base","version":2}]`
+    }
+
+    _ = approve(bo, path, 2)
+    expect publish(ann, path).status() == 200
+    expect queue(bo) == [] and queue(cy) == []
+  })
+}
+
+test "the review queue is paged by id" {
+  with_server(() => {
+    (ann, bo) = (member("ann"), member("bo"))
+    paths = ["Crane", "Frog", "Boat"].map(title => add_draft(ann, title))
+    for path in reverse paths { _ = invite(ann, path, "bo") }
+    first = bo.get("/review-queue?limit=2")
+    expect titles(first) == ["Crane", "Frog"]
+    expect titles(bo.get("/review-queue?after={first.text_at("next")}")) == ["Boat"]
+  })
+}
+
 // ## A token that's replaced during a request
 
 // The client takes two seconds to send its body, and halfway through the admin replaces its token.
@@ -1194,6 +1242,12 @@ fn set_up_studio(name: Str) -> Customer {
     _ = designer.get("{list}?after={designer.get("{list}?limit=1").text_at("next")}")
   }
 
+  for title in ["{name}'s boat", "{name}'s kite"] {
+    _ = invite(designer, add_draft(designer, title), "{name}-reviewer")
+  }
+
+  _ = reviewer.get("/review-queue?after={reviewer.get("/review-queue?limit=1").text_at("next")}")
+
   Customer {
     people: [designer, reviewer],
     leavers: [(leaver, designer.new_request("DELETE", "{crane}/invitations/{name}-leaver", ""))],
@@ -1243,7 +1297,7 @@ fn set_up_neighbors(ann: TestClient) -> List<TestClient> {
 }
 
 const short_pages: List<Text> = [
-  "/patterns?limit=1", "/published?limit=1", "/pending-reviews?limit=1",
+  "/patterns?limit=1", "/published?limit=1", "/pending-reviews?limit=1", "/review-queue?limit=1",
 ]
 
 fn try_each_write(client: TestClient, path: Str) {

@@ -1,4 +1,4 @@
-// The routes for invitations and approvals.
+// The routes for invitations and approvals, and the lists that say whose turn it is.
 import error
 import json { Json }
 import server/db { Page, Tx }
@@ -14,6 +14,7 @@ pub fn add_routes(edit router: http.Router<Login>) {
   router.change("DELETE /patterns/:id/invitations/:reviewer", withdraw_invitation)
   router.change("POST /patterns/:id/approvals", approve)
   router.read("GET /pending-reviews", list_pending_reviews)
+  router.query("GET /review-queue", list_review_queue)
 }
 
 // ## Invitations
@@ -65,6 +66,22 @@ fn approve(reviewer: Reviewer, edit tx: Tx, new: NewApproval) {
     """)
 }
 
+// ## Whose turn it is
+
 fn list_pending_reviews(caller: Member, paging: Paging) -> Page<PendingReviews> {
   access.pending_reviews(caller, paging.page())
+}
+
+data QueuedDraft is Json { id: Int, designer: Text, title: Text, version: Int }
+
+fn list_review_queue(caller: Member, edit tx: Tx, paging: Paging) -> Page<QueuedDraft> {
+  page = access.review_queue(edit tx, caller, paging.page())
+  items = page.items.map(draft => QueuedDraft {
+    id: draft.id.value,
+    designer: draft.designer,
+    title: draft.title,
+    version: draft.version,
+  })
+
+  Page { items, next: page.next }
 }
