@@ -50,7 +50,7 @@ fn name_of(login: Login) -> Text { login.name }
 
 // Someone whose token is still their account's. Sign-in can't say that, since the token may be
 // replaced while a body arrives or a draft is checked. Every way to a pattern starts from this.
-pub check Member { name: Text }
+pub check Member { name: Text, token_hash: List<u8>? }
 
 pub Member is verbs.Caller<Login> {
   checks = ["current token"]
@@ -75,7 +75,7 @@ fn confirm(edit tx: Tx, login: Login) -> Member {
     fail token_replaced()
   }
 
-  Member { name: login.name }
+  Member { name: login.name, token_hash: login.token_hash }
 }
 
 fn token_replaced() -> error.Error { error.new(401, "that token has been replaced") }
@@ -224,7 +224,12 @@ pub fn review_queue(edit tx: Tx, caller: Member, wanted: PageRequest) -> Page<Pa
 
 data InPath { id: Int }
 
-pub check Viewer { name: Text, pub readonly pattern: Pattern, invitations: List<Invitation> }
+pub check Viewer {
+  pub readonly name: Text,
+  token_hash: List<u8>?,
+  pub readonly pattern: Pattern,
+  invitations: List<Invitation>,
+}
 
 pub Viewer is verbs.Caller<Login> {
   checks = ["current token", "sees the pattern"]
@@ -251,9 +256,23 @@ fn find_visible(edit tx: Tx, caller: Member, id: Int) -> Viewer {
   invitations = find_invitations(edit tx, caller, [id])
   Viewer {
     name: caller.name,
+    token_hash: caller.token_hash,
     pattern: visibility.admit(caller.name, found, invitations),
     invitations,
   }
+}
+
+// For a request that has waited. The pattern may have been edited since, the viewer's invitation
+// withdrawn, or their token replaced.
+pub fn Viewer.admit_again(self, edit tx: Tx) -> Viewer {
+  claim if succeeds {
+    result.name == @name and any find_invitations(_, _, _) returned invitations {
+      may_see(result.name, result.pattern, invitations)
+    }
+  }
+
+  caller = confirm(edit tx, Login { name: @name, token_hash: @token_hash })
+  find_visible(edit tx, caller, @pattern.id.value)
 }
 
 pub fn Viewer.creases(self) -> sql.Rows<Creases> { creases_of(@pattern).read_only() }

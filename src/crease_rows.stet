@@ -1,7 +1,7 @@
 // Saves and loads a pattern's creases.
 import sql { Row }
 import server/db { Tx }
-import ./access { OwnDraft, Pattern }
+import ./access { OwnDraft, Pattern, Viewer }
 import ./geometry { Coordinate, Crease, Fold, Point }
 
 data CreaseRow is Row {
@@ -46,11 +46,11 @@ pub fn load(edit tx: Tx, rows: sql.Rows<access.Creases>) -> List<Crease> {
   tx.all<CreaseRow>("select * from {rows} order by position").map(saved => saved.crease())
 }
 
-// A draft's row, and the creases that the database then gave for it. If the draft still has that
+// A pattern's row, and the creases that the database then gave for it. If it still has that
 // version later on, they're that version's, since the database only changes them with a new one.
-pub type StoredDraft { pub readonly pattern: Pattern, pub readonly creases: List<Crease> }
+pub type StoredPattern { pub readonly pattern: Pattern, pub readonly creases: List<Crease> }
 
-pub fn load_draft(edit tx: Tx, draft: OwnDraft) -> StoredDraft {
+pub fn load_draft(edit tx: Tx, draft: OwnDraft) -> StoredPattern {
   claim if succeeds { result.pattern == draft.pattern }
   claim if succeeds {
     any OwnDraft.creases(asked) returned own {
@@ -60,5 +60,11 @@ pub fn load_draft(edit tx: Tx, draft: OwnDraft) -> StoredDraft {
     }
   }
 
-  StoredDraft { pattern: draft.pattern, creases: load(edit tx, draft.creases().read_only()) }
+  StoredPattern { pattern: draft.pattern, creases: load(edit tx, draft.creases().read_only()) }
+}
+
+// Reads the row again with the creases, so that they're of one version even after an edit.
+pub fn load_current(edit tx: Tx, viewer: Viewer) -> StoredPattern {
+  now = viewer.admit_again(edit tx)
+  StoredPattern { pattern: now.pattern, creases: load(edit tx, now.creases()) }
 }

@@ -1,4 +1,4 @@
-// The route that publishes a draft.
+// The routes that run the folding checks, to publish a draft or just to show its faults.
 import error
 import json { Json }
 import server/db { Tx }
@@ -6,18 +6,19 @@ import server/http
 import server/row_ids
 import server/slots
 import server/verbs { Verbs }
-import ./access { Designer, Login, OwnDraft, Pattern }
-import ./crease_rows { StoredDraft }
+import ./access { Designer, Login, OwnDraft, Pattern, Viewer }
+import ./crease_rows { StoredPattern }
 import ./folding { Fault }
 import ./geometry { is_drawing }
 import ./vertices { Place, Scale }
 
 pub fn add_routes(edit router: http.Router<Login>) {
   router.change_after("POST /patterns/:id/publish", check_folding, publish)
+  router.read("GET /patterns/:id/faults", show_faults)
 }
 
-// What the folding checks found in one version of a draft.
-type Findings { checked: StoredDraft, faults: List<Fault> }
+// What the folding checks found in one version of a pattern.
+type Findings { checked: StoredPattern, faults: List<Fault> }
   claim if is_drawing(@checked.creases) {
     @faults.is_empty() == folding.is_sound(@checked.pattern.sheet, @checked.creases)
       and folding.is_true_report(@checked.pattern.sheet, @checked.creases, @faults)
@@ -26,9 +27,49 @@ type Findings { checked: StoredDraft, faults: List<Fault> }
 // This leaves time for the check itself, in the 30 s that a request has.
 const max_wait = 20s
 
-// A dense pattern takes seconds to check, so this runs before the transaction, and lets other
-// requests take turns with it. A designer has one check running at a time, so that they can't fill
-// the queue that all designers share.
+// A member has one check running at a time, so that they can't fill the queue that all members
+// share.
+fn in_turn_of(member: Str, check: fn() -> Findings fails error.Error) -> Findings {
+  findings = slots.run_when_free("checks for {member}", () => 1, max_wait, check)
+  findings else fail error.new(429, "too many of your drafts are being checked", code: "busy")
+}
+
+// A dense pattern takes seconds to check, so this runs outside any transaction, and lets other
+// requests take turns with it.
+fn examine(request: http.Request, take checked: StoredPattern) -> Findings {
+  claim if succeeds { result.checked == old checked }
+  claim if fails { http.Request.compute failed _ }
+
+  faults = request.compute(() => folding.faults(checked.pattern.sheet, checked.creases))
+  Findings { checked, faults }
+}
+
+// ## Showing the faults
+
+data FaultReport is Json { version: Int, faults: List<FaultView> }
+
+fn show_faults(viewer: Viewer, request: http.Request) -> FaultReport {
+  findings = in_turn_of(viewer.name, () => {
+    examine(request, db.snapshot(tx => crease_rows.load_current(edit tx, viewer)))
+  })
+
+  // As with publishing, a caller who lost their access during the check gets no answer.
+  _ = db.snapshot(tx => viewer.admit_again(edit tx))
+  report_of(findings)
+}
+
+fn report_of(findings: Findings) -> FaultReport {
+  claim result.version == findings.checked.pattern.version
+  claim result.faults.size == findings.faults.size
+  claim if is_drawing(findings.checked.creases) {
+    every i in 0..result.faults.size { describes(result.faults[i], findings.faults[i]) }
+  }
+
+  FaultReport { version: findings.checked.pattern.version, faults: findings.faults.map(describe) }
+}
+
+// ## Publishing
+
 fn check_folding(designer: Designer, take _key: http.CallKey, request: http.Request) -> Findings {
   claim if succeeds { result.checked.pattern == designer.pattern }
   claim if fails {
@@ -39,13 +80,9 @@ fn check_folding(designer: Designer, take _key: http.CallKey, request: http.Requ
   }
 
   draft = designer.draft()
-  findings = slots.run_when_free("checks for {draft.pattern.designer}", () => 1, max_wait, () => {
-    checked = db.snapshot(tx => crease_rows.load_draft(edit tx, draft))
-    faults = request.compute(() => folding.faults(checked.pattern.sheet, checked.creases))
-    Findings { checked, faults }
+  in_turn_of(draft.pattern.designer, () => {
+    examine(request, db.snapshot(tx => crease_rows.load_draft(edit tx, draft)))
   })
-
-  findings else fail error.new(429, "too many of your drafts are being checked", code: "busy")
 }
 
 // Faults are reported even without an approval, so a designer can mend them before asking for one.
@@ -123,7 +160,7 @@ fn mark_published(edit tx: Tx, draft: OwnDraft) -> Pattern {
   Pattern { ..draft.pattern, status: :published }
 }
 
-// ## The reply
+// ## The replies
 
 type Verdict = published(Pattern) | refused(List<FaultView>) | changes_requested(Objectors)
 
