@@ -12,6 +12,7 @@ import server/two_worlds
 import ./change_requests { ChangeRequest }
 import ./drawings { line, square }
 import ./geometry { Crease }
+import ./notes { Note }
 
 with scenarios
 
@@ -332,10 +333,13 @@ test "an approval that races an edit never counts for the new version" {
 
 // ## Pending reviews
 
+fn pending(designer: TestClient) -> List<access.PendingReviews> {
+  json.decode<List<access.PendingReviews>>(designer.get("/pending-reviews").json_at("items"))
+}
+
 // The title of each draft, and whom it's waiting for.
 fn awaited(designer: TestClient) -> List<(Text, List<Text>)> {
-  items = designer.get("/pending-reviews").json_at("items")
-  json.decode<List<access.PendingReviews>>(items).map(draft => (draft.title, draft.awaiting))
+  pending(designer).map(draft => (draft.title, draft.awaiting))
 }
 
 test "a designer is told who has yet to approve the current version of each draft" {
@@ -940,7 +944,14 @@ test "once a token's replacement has been answered, nothing more is saved with t
 // ## A plain model of several patterns
 
 type Person = ann | bo | cy
-type Action = redraw(passes: Bool) | ask(Person) | drop(Person) | agree(is_current: Bool) | release
+
+type Action =
+  | redraw(passes: Bool)
+  | ask(Person)
+  | drop(Person)
+  | agree(is_current: Bool)
+  | object(is_current: Bool, crease: Int)
+  | release
 
 // One pattern. An action changes only its own, so the server mustn't let it count for another.
 data Model {
@@ -952,6 +963,7 @@ data Model {
   is_published: Bool = false,
   invited: List<Person> = [],
   approved: List<Person> = [],
+  requests: List<ChangeRequest> = [],
 }
 
 fn Model.shows_to(self, who: Person) -> Bool { @is_published or @involves(who) }
@@ -973,10 +985,34 @@ fn Model.awaiting(self) -> List<Text> {
     .map(each => "{each.name}")
 }
 
+fn Model.requests_shown_to(self, who: Person) -> List<ChangeRequest> {
+  @requests.filter(request => who == @designer or request.reviewer == who.name)
+}
+
+fn Model.objectors(self) -> List<Text> {
+  @requests.filter(request => request.state is :open).map(request => request.reviewer).sorted()
+}
+
+fn Model.is_queued_for(self, who: Person) -> Bool {
+  has_objected = @requests.any(request => {
+    request.reviewer == who.name and request.state is :open and request.version == @version
+  })
+
+  not @is_published and @invited.has(who) and not @approved.has(who) and not has_objected
+}
+
+fn Model.close_request(edit self, who: Person, state: access.RequestState) {
+  for edit request in @requests {
+    if request.reviewer == who.name and request.state is :open { request.state = state }
+  }
+}
+
+fn Action.is_a_review(self) -> Bool { self is :agree(_) | :object(_, _) }
+
 // Returns the status that the server should answer with.
 fn Model.apply(edit self, who: Person, action: Action) -> Int {
   if not @shows_to(who) { return 404 }
-  is_allowed = if action is :agree(_) { @invited.has(who) } else { who == @designer }
+  is_allowed = if action.is_a_review() { @invited.has(who) } else { who == @designer }
   if not is_allowed { return 403 }
   if @is_published { return 409 }
 
@@ -994,16 +1030,33 @@ fn Model.apply(edit self, who: Person, action: Action) -> Int {
       if not @invited.has(other) { return 404 }
       @invited.retain(each => each != other)
       @approved.retain(each => each != other)
+      @close_request(other, :dismissed)
       204
     }
     :agree(is_current) => {
       if not is_current { return 409 }
       @approved.push(who)
+      @close_request(who, :resolved)
+      204
+    }
+    :object(is_current, crease) => {
+      if not is_current { return 409 }
+      if crease >= @creases().size { return 400 }
+      @approved.retain(each => each != who)
+      @close_request(who, :replaced)
+      note = Note { text: "Here", crease, line: @creases()[crease] }
+      @requests.push(ChangeRequest {
+        reviewer: who.name,
+        version: @version,
+        state: :open,
+        notes: [note],
+      })
+
       204
     }
     :release => {
       if not @passes { return 422 }
-      if @approved.is_empty() { return 409 }
+      if not @objectors().is_empty() or @approved.is_empty() { return 409 }
       @is_published = true
       200
     }
@@ -1017,6 +1070,9 @@ fn send(client: TestClient, model: Model, action: Action) -> Reply {
     :ask(other) => invite(client, path, other.name)
     :drop(other) => client.delete("{path}/invitations/{other.name}")
     :agree(is_current) => approve(client, path, if is_current { version } else { version - 1 })
+    :object(is_current, crease) => {
+      ask(client, path, if is_current { version } else { version - 1 }, note_on(crease))
+    }
     :release => publish(client, path)
   }
 }
@@ -1024,16 +1080,17 @@ fn send(client: TestClient, model: Model, action: Action) -> Reply {
 // Most steps are by someone who may take them, so that a run gets as far as publishing.
 fn random_step(edit rng: random.Rng, designer: Person) -> (Person, Action) {
   reviewer = Person.all.filter(each => each != designer)[rng.below(2)]
-  action: Action = match rng.below(10) {
+  action: Action = match rng.below(13) {
     0 | 1 => :redraw(rng.below(2) == 0)
     2 | 3 => :ask(Person.all[rng.below(3)])
     4 => :drop(reviewer)
     5..=7 => :agree(rng.below(4) > 0)
+    8..=10 => :object(rng.below(4) > 0, rng.below(2))
     else => :release
   }
 
   if rng.below(5) == 0 { return (Person.all[rng.below(3)], action) }
-  (if action is :agree(_) { reviewer } else { designer }, action)
+  (if action.is_a_review() { reviewer } else { designer }, action)
 }
 
 fn expect_pattern(client: TestClient, who: Person, model: Model) {
@@ -1043,6 +1100,8 @@ fn expect_pattern(client: TestClient, who: Person, model: Model) {
   expect shown.int_at("version") == model.version
   expect shown.json_at("creases") == json.encode(model.creases())
   expect reviews(client, model.path) == model.reviews_shown_to(who)
+  expect client.get("{model.path}/change-requests").json_at("items")
+    == json.encode(model.requests_shown_to(who))
 }
 
 fn expect_lists(client: TestClient, who: Person, models: [Model]) {
@@ -1050,11 +1109,13 @@ fn expect_lists(client: TestClient, who: Person, models: [Model]) {
     == models.filter(model => model.involves(who)).map(model => model.title)
   expect titles(client.get("/published"))
     == models.filter(model => model.is_published).map(model => model.title)
+  expect queue(client) == models.filter(model => model.is_queued_for(who)).map(model => model.title)
 }
 
 fn expect_pending(client: TestClient, who: Person, models: [Model]) {
   drafts = models.filter(model => model.designer == who and not model.is_published)
-  expect awaited(client) == drafts.map(draft => (draft.title, draft.awaiting()))
+  expect pending(client).map(draft => (draft.title, draft.awaiting, draft.changes_requested))
+    == drafts.map(draft => (draft.title, draft.awaiting(), draft.objectors()))
 }
 
 // Two of the patterns have one designer, and each designer may review the other's.
@@ -1068,7 +1129,7 @@ test "the server agrees with a plain model" {
       models.push(Model { path: add_draft(clients[Int(designer)], title), title, designer })
     }
 
-    for _ in 0..60 {
+    for _ in 0..80 {
       at = rng.below(models.size)
       (who, action) = random_step(edit rng, models[at].designer)
       reply = send(clients[Int(who)], models[at], action)
