@@ -1391,7 +1391,7 @@ test "no route shows a studio's drafts, not even the list of published patterns"
   ])
 }
 
-// ## Two worlds, which differ only in a draft
+// ## Two worlds, which differ only in a draft or a change request
 
 // Gives Bo and Cy something in each list, so that a leak can also show in an order or a cursor. Bo
 // reviews another of Ann's drafts, and a pattern that she has published.
@@ -1445,5 +1445,33 @@ test "no reply tells an outsider, or a former reviewer, what's in a draft or who
     )
     for outsider in outsiders { try_each_write(outsider, path) }
     worlds.also_get(short_pages)
+  })
+}
+
+// Cy asks before and after Bo, so that Bo's request could show as a gap in a cursor.
+test "no reply tells a fellow reviewer or an outsider that someone has asked for changes" {
+  set_time_limit(5m)
+  two_worlds.run(with_server, worlds => {
+    Studio { path, ann, bo, cy, di } = studio()
+    _ = ask(cy, path)
+    _ = worlds.secretly(owner: bo, outsiders: [cy, di], () => ask(bo, path))
+    for _ in 0..2 { _ = ask(cy, path) }
+    expect states(cy.get("{path}/change-requests?limit=2")) == ["cy replaced", "cy replaced"]
+    worlds.also_get(short_pages)
+  })
+}
+
+test "no reply about a published pattern tells others that someone had asked for changes" {
+  set_time_limit(5m)
+  two_worlds.run(with_server, worlds => {
+    Studio { path, ann, bo, cy, di } = studio()
+    _ = worlds.secretly(owner: bo, outsiders: [cy, di], () => ask(bo, path))
+    _ = approve(bo, path)
+    expect publish(ann, path).status() == 200
+
+    // Nor does it show in the cursor of another designer's list.
+    own = add_draft(di)
+    _ = (invite(di, own, "cy"), ask(cy, own), ask(cy, own))
+    expect states(di.get("{own}/change-requests?limit=1")) == ["cy replaced"]
   })
 }
