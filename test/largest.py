@@ -1,5 +1,5 @@
 #!/usr/bin/env python3
-"""Runs the largest patterns through the built server, and has real clients race on it."""
+"""Runs the largest patterns and notes through the built server, and has real clients race on it."""
 import json
 import os
 import subprocess
@@ -11,6 +11,7 @@ from concurrent.futures import ThreadPoolExecutor
 ADMIN = "the admin's token for this script"
 MAX_CREASES = 5000
 SIDE = 1_000_000
+REQUEST = {"version": 1, "notes": [{"text": "Name the model"}]}
 
 
 def encode(body):
@@ -76,6 +77,13 @@ def tangle():
     return design([line("valley", 0, i * 199, SIDE, SIDE - i * i // 26 - i) for i in range(MAX_CREASES)])
 
 
+def shared_draft(designer, pattern, reviewers):
+    path = f"/patterns/{must(201, designer, 'POST', '/patterns', pattern)['id']}"
+    for name in reviewers:
+        must(204, designer, "POST", f"{path}/invitations", {"reviewer": name})
+    return path
+
+
 def test_largest_patterns(ann, bo):
     must(400, ann, "POST", "/patterns", pleats(MAX_CREASES + 1))
     for name, pattern, status in [
@@ -89,10 +97,56 @@ def test_largest_patterns(ann, bo):
         must(200, ann, "PUT", path, pattern)
         must(204, ann, "POST", f"{path}/invitations", {"reviewer": "bo"})
         assert must(200, bo, "GET", path)["creases"] == pattern["creases"]
+        last = len(pattern["creases"]) - 1
+        must(204, bo, "POST", f"{path}/change-requests", {"version": 2, "notes": [{"text": "Here", "crease": last}]})
+        [request] = must(200, ann, "GET", f"{path}/change-requests")["items"]
+        assert request["notes"][0]["line"] == pattern["creases"][last]
         must(204, bo, "POST", f"{path}/approvals", {"version": 2})
         saved = time.monotonic()
-        must(status, ann, "POST", f"{path}/publish")
+        verdict = must(status, ann, "POST", f"{path}/publish")
         print(f"{name}: {saved - started:.2f} s to save twice, {time.monotonic() - saved:.2f} s to check")
+        assert must(200, bo, "GET", f"{path}/faults") == {"version": 2, "faults": verdict.get("faults", [])}
+
+
+def test_longest_notes(ann, bo):
+    """A full page of them, in the characters that take the most room on the way in and on the way out."""
+    for letter in ["🦢", "\x01"]:
+        path = shared_draft(ann, pleats(MAX_CREASES), ["bo"])
+        notes = [{"text": letter * 1000, "crease": MAX_CREASES - 1}] * 20
+        for _ in range(100):
+            must(204, bo, "POST", f"{path}/change-requests", {"version": 1, "notes": notes})
+        started = time.monotonic()
+        page = must(200, ann, "GET", f"{path}/change-requests")
+        print(f"{time.monotonic() - started:.2f} s to read a page of the longest notes")
+        assert [note["text"] for request in page["items"] for note in request["notes"]] == [letter * 1000] * 2000
+
+
+def test_reviewers_at_once(ann):
+    """A whole panel asks at once, and then approves at once."""
+    names = [f"judge{number:02}" for number in range(30)]
+    judges = [member(name) for name in names]
+    path = shared_draft(ann, pleats(200), names)
+    with ThreadPoolExecutor(len(judges)) as pool:
+        for _ in range(3):
+            list(pool.map(lambda judge: must(204, judge, "POST", f"{path}/change-requests", REQUEST), judges))
+        assert must(409, ann, "POST", f"{path}/publish")["reviewers"] == names
+        list(pool.map(lambda judge: must(204, judge, "POST", f"{path}/approvals", {"version": 1}), judges))
+
+    states = [request["state"] for request in must(200, ann, "GET", f"{path}/change-requests")["items"]]
+    assert states == ["replaced"] * 60 + ["resolved"] * 30, states
+
+
+def test_asking_while_publishing(ann, bo, cy, pool):
+    def ask(path, delay):
+        time.sleep(delay)
+        return call(cy, "POST", f"{path}/change-requests", REQUEST)[0]
+
+    for attempt in range(60):
+        path = shared_draft(ann, pleats(1), ["bo", "cy"])
+        must(204, bo, "POST", f"{path}/approvals", {"version": 1})
+        asking = pool.submit(ask, path, attempt / 10_000)
+        statuses = call(ann, "POST", f"{path}/publish")[0], asking.result()
+        assert statuses in [(200, 409), (409, 204)], statuses
 
 
 def test_edit_during_check(ann, bo, pool):
@@ -134,6 +188,25 @@ def test_checks_are_shared(ann, bo):
         must(200, ann, "PUT", anns, pleats(1))  # So that the checks which are left are quick
 
     assert ahead <= requests // 4, ahead
+
+
+def test_flood_of_fault_checks(ann, bo):
+    """A reviewer's many checks keep nobody else waiting, and those that outlast their access are refused."""
+    for name, refusal in [("withdrawn", 404), ("robbed", 401)]:
+        reviewer, requests = member(name), 32
+        path = shared_draft(ann, lattice(700), ["bo", name])
+        with ThreadPoolExecutor(requests) as pool:
+            flood = [pool.submit(call, reviewer, "GET", f"{path}/faults") for _ in range(requests)]
+            time.sleep(0.3)
+            if refusal == 404:
+                must(200, bo, "GET", f"{path}/faults")
+                must(204, ann, "DELETE", f"{path}/invitations/{name}")
+            else:
+                must(409, ann, "POST", f"{path}/publish")
+                must(201, ADMIN, "POST", f"/accounts/{name}/token")
+
+        statuses = [request.result()[0] for request in flood]
+        assert set(statuses) <= {200, refusal} and statuses.count(200) <= requests // 4, statuses
 
 
 def test_publishing_a_collection(ann, bo):
@@ -184,11 +257,15 @@ def main():
     server = subprocess.Popen([os.environ["PROGRAM"]], env={**os.environ, "ADMIN_TOKEN": ADMIN})
     try:
         wait_until_up(server)
-        ann, bo = member("ann"), member("bo")
+        ann, bo, cy = member("ann"), member("bo"), member("cy")
         with ThreadPoolExecutor(8) as pool:
             test_designers_at_once(pool)
             test_largest_patterns(ann, bo)
             test_edit_during_check(ann, bo, pool)
+            test_asking_while_publishing(ann, bo, cy, pool)
+        test_longest_notes(ann, bo)
+        test_reviewers_at_once(ann)
+        test_flood_of_fault_checks(ann, bo)
         test_checks_are_shared(ann, bo)
         test_publishing_a_collection(ann, bo)
         test_replacing_a_busy_token()
