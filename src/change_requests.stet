@@ -3,7 +3,7 @@ import json { Json }
 import server/db { Page, Tx }
 import server/http
 import server/verbs { Verbs }
-import ./access { Login, RequestRow, RequestState, Reviewer, Viewer }
+import ./access { Login, RequestRow, RequestState, ReviewedDraft, Reviewer, Viewer }
 import ./crease_rows
 import ./notes { NewNote, Note }
 import ./patterns { Paging }
@@ -23,6 +23,21 @@ type NewNotes = List<NewNote> where 1 <= it.size <= 20
 data NewRequest is Json { version: Int, notes: NewNotes }
 
 fn ask_for_changes(reviewer: Reviewer, edit tx: Tx, new: NewRequest) {
+  claim if succeeds {
+    new.version == reviewer.pattern.version
+      and reviewer.pattern.status is :draft
+      and ReviewedDraft.open_request returned _
+  }
+
+  claim before ReviewedDraft.creases(asked) { asked.pattern == reviewer.pattern }
+  claim before ReviewedDraft.open_request(opened, _, saved) {
+    opened.reviewer == reviewer.name
+      and opened.pattern == reviewer.pattern
+      and any crease_rows.load(_, _) returned creases {
+        notes.are_faithful(saved, new.notes, creases)
+      }
+  }
+
   draft = reviewer.draft(new.version)
   kept = notes.with_lines(new.notes, crease_rows.load(edit tx, draft.creases()))
   tx.execute("delete from {draft.own_approval()} where reviewer = {draft.reviewer}")

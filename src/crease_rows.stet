@@ -65,6 +65,14 @@ pub fn load_draft(edit tx: Tx, draft: OwnDraft) -> StoredPattern {
 
 // Reads the row again with the creases, so that they're of one version even after an edit.
 pub fn load_current(edit tx: Tx, viewer: Viewer) -> StoredPattern {
+  claim if succeeds {
+    any Viewer.creases(asked) returned own {
+      asked.pattern == result.pattern and any load(_, rows) returned creases {
+        identical(rows, own) and result.creases == creases
+      }
+    }
+  }
+
   now = viewer.admit_again(edit tx)
   StoredPattern { pattern: now.pattern, creases: load(edit tx, now.creases()) }
 }

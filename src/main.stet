@@ -30,6 +30,9 @@ claim never uses access.OwnDraft.creases except [
   crease_rows.load_draft,
 ]
 
+// Only `ask_for_changes` is proved to save a request's notes as they were written.
+claim never uses access.ReviewedDraft.open_request except [change_requests.ask_for_changes]
+
 fn add_routes(edit router: http.Router<Login>) {
   accounts.add_routes(edit router)
   patterns.add_routes(edit router)

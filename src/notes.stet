@@ -17,6 +17,9 @@ pub data Note { text: Text, crease: Int? = none, line: Crease? = none }
 pub Note is Json { is_saved = true }
 
 pub fn with_lines(written: [NewNote], creases: [Crease]) -> List<Note> {
+  claim succeeds == every note in written { points_within(note, creases) }
+  claim if succeeds { are_faithful(result, written, creases) }
+
   var kept = List<Note>()
   for at, note in written {
     line = note.crease.map(
@@ -30,4 +33,23 @@ pub fn with_lines(written: [NewNote], creases: [Crease]) -> List<Note> {
   }
 
   kept
+}
+
+// ## What the claims mean
+
+spec fn points_within(note: NewNote, creases: [Crease]) -> Bool {
+  if note.crease is some(position) { 0 <= position < creases.size }
+}
+
+// Each note keeps its place and its words, and has a line just if it pointed at one.
+pub spec fn are_faithful(kept: [Note], written: [NewNote], creases: [Crease]) -> Bool {
+  kept.size == written.size and every at in 0..kept.size {
+    kept[at].text == written[at].text
+      and kept[at].crease == written[at].crease
+      and if written[at].crease is some(position) {
+        0 <= position < creases.size and kept[at].line == creases[position]
+      } else {
+        kept[at].line is none
+      }
+  }
 }

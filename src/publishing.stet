@@ -49,6 +49,13 @@ fn examine(request: http.Request, take checked: StoredPattern) -> Findings {
 data FaultReport is Json { version: Int, faults: List<FaultView> }
 
 fn show_faults(viewer: Viewer, request: http.Request) -> FaultReport {
+  claim if succeeds {
+    any report_of(findings) returned report {
+      identical(result, report)
+        and any crease_rows.load_current(_, _) returned stored { findings.checked == stored }
+    }
+  }
+
   findings = in_turn_of(viewer.name, () => {
     examine(request, db.snapshot(tx => crease_rows.load_current(edit tx, viewer)))
   })
