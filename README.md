@@ -1,7 +1,7 @@
 # Crease Pattern Review Registry
 
 An HTTP service on Postgres where origami designers share crease patterns with invited reviewers,
-and publish them once they're approved and pass two folding checks.
+and publish them once they're approved, have no open request for changes, and pass two folding checks.
 
 ## Running it
 `stet build` writes tmp/main. It needs Postgres 14 or later, and creates its own tables.
@@ -39,22 +39,39 @@ Each takes a bearer token, apart from `GET /healthz`.
 | `PUT /patterns/:id` | Designer | Replaces the design, raises the version and clears the approvals |
 | `POST /patterns/:id/invitations` | Designer | Invites `{reviewer}`, by name |
 | `GET /patterns/:id/invitations` | Whoever may see it | Lists each `reviewer` and `has_approved`. Only the designer sees other people's |
-| `DELETE /patterns/:id/invitations/:reviewer` | Designer | Withdraws an invitation, and its approval |
-| `POST /patterns/:id/approvals` | Invited reviewer | Approves `{version}`, which has to be the current one |
-| `GET /pending-reviews` | Anyone | Lists the caller's own drafts, each with the reviewers it's `awaiting` |
+| `DELETE /patterns/:id/invitations/:reviewer` | Designer | Withdraws an invitation and its approval, and dismisses its open request |
+| `POST /patterns/:id/approvals` | Invited reviewer | Approves `{version}`, which has to be the current one, and resolves their open request |
+| `POST /patterns/:id/change-requests` | Invited reviewer | Asks for changes with `{version, notes}`, in place of their approval or open request |
+| `GET /patterns/:id/change-requests` | Whoever may see it | Lists each `{reviewer, version, state, notes}`, oldest first. Only the designer sees other people's |
+| `GET /pending-reviews` | Anyone | Lists the caller's own drafts, each with the reviewers it's `awaiting`, and in `changes_requested` those with a request open |
+| `GET /review-queue` | Anyone | Lists, as `{id, designer, title, version}`, the drafts that the caller is invited to, and on whose current version they have neither an approval nor an open request |
+| `GET /patterns/:id/faults` | Whoever may see it | Shows `{version, faults}`, the faults that publishing that version would name |
 | `POST /patterns/:id/publish` | Designer | Publishes it, or says why not |
 
 A list is `{items, next}`, with up to 100 items (`?limit=`). Pass `next` as `?after=` for more. To
 retry a write to a pattern safely, send an `idempotency-key` header.
 
 A refusal is `{error}`, often with a `code`. A draft that you can't see gets 404, and an action that
-isn't yours gets 403. The codes with 409 are `not_current`, `not_approved`, `published` and
-`name_taken`, and for an idempotency key, `key_reused` and `already_done`. A pattern that fails a
-folding check gets 422, with up to 100 vertices:
+isn't yours gets 403. The codes with 409 are `not_current`, `changes_requested`, `not_approved`,
+`published` and `name_taken`, and for an idempotency key, `key_reused` and `already_done`. Publishing
+a pattern that fails a folding check gets 422, with up to 100 vertices:
 
     {"error": "some vertices fail a folding check", "code": "folding_check_failed", "faults": [
       {"vertex": {"x": 20, "y": 10}, "check": "kawasaki", "degrees": 90},
       {"vertex": {"x": 70.5, "y": 50}, "check": "maekawa", "mountains": 4, "valleys": 0}]}
+
+## Asking for changes
+A request has 1 to 20 notes. Each has a `text` of up to 1,000 characters, and may point at a `crease`
+by its position in that version, from 0:
+
+    {"version": 1, "notes": [{"text": "Make this vertical", "crease": 2}, {"text": "Name the model"}]}
+
+A bad note gets 400, with its `field`. When a note with a `crease` is read back, it also has the
+`line`, `{from, to, fold}`, that the crease had then.
+
+A request is `open` until its reviewer asks again (`replaced`) or approves (`resolved`), or their
+invitation is withdrawn (`dismissed`). An edit doesn't close it. While any is open, publishing gets
+409 `changes_requested`, with the names of its `reviewers`.
 
 ## Coordinates and tolerance
 - A sheet is a rectangle from (0, 0) to (`width`, `height`), up to 1,000,000 each way. Coordinates
@@ -84,10 +101,20 @@ is the true angle is only tested, and so is writing a refusal as JSON.
 **Proved: publishing and approving**
 - A draft is marked as published only if the checks passed on its sheet and on the creases that were
   loaded for it, it still has the version that it had then, and the database has reported an
-  approval. That the loaded creases are that version's rests on the database's rules below.
+  approval and no open request. That the loaded creases are that version's rests on the database's
+  rules below.
 - Once a draft has been found for its designer, it's published if it passes, unless it was edited
-  meanwhile, the database reports no approval or fails, or the server is too busy to check it.
-- Approving succeeds only for the current version of a draft.
+  meanwhile, the database reports an open request or no approval or fails, or the server is too busy
+  to check it.
+- If the database reports open requests, the refusal has every name that it gave.
+- Approving and asking for changes succeed only for the current version of a draft.
+- `GET /patterns/:id/faults` gives the version that it loaded, and what the same checks find in the
+  creases that it loaded.
+
+**Proved: notes**
+- The notes that are handed over to be saved have the reviewer's words and positions, in order. Each
+  `line` is the crease at that position among those that were loaded, and a position is refused
+  exactly when there's none. Saving them and reading them back is only tested.
 
 **Proved: who sees a draft**
 - A caller gets a pattern by its id only if it's published, its row names them as its designer, or
@@ -101,25 +128,32 @@ No proof can see what a SQL statement does, or that signing in found the right c
 proved that the pattern which is fetched is the one asked for, or that all of its creases are saved.
 
 **Checked on every call**
-- `GET /patterns`, `GET /published` and `GET /pending-reviews` check each row of their page, and
-  fail rather than show a draft that the caller may not see. It's proved that they do check.
+- `GET /patterns`, `GET /published`, `GET /pending-reviews` and `GET /review-queue` check each row of
+  their page, and fail rather than show a draft that the caller may not see. It's proved that they
+  do check.
 
 **Enforced by the database, on every insert, update and delete**
 - An approval is of the current version, and by an invited reviewer who isn't the designer.
 - A pattern's title, sheet and creases change only with a new version, which starts with no
   approvals. Its id and designer never change, and it's never deleted.
-- A published pattern has an approval. Nothing about it changes, including its invitations and
-  approvals.
+- A request's notes, reviewer and version never change, nor does its state once it's closed, and
+  it's never deleted. A reviewer has at most one open on a pattern, and only while they're invited
+  and haven't approved.
+- A published pattern has an approval and no open request. Nothing about it changes, including its
+  invitations, approvals and requests.
 
 **Only tested**
-- That each statement reads and writes the rows that it should: a pattern's own creases, invitations
-  and approvals, all that a list should have, and who the pending reviews are awaiting. Random
-  requests by three people on three patterns are compared with a plain model.
+- That each statement reads and writes the rows that it should: a pattern's own creases, invitations,
+  approvals and change requests, all that a list should have, and whose turn it is. Random calls by
+  three people on three patterns are compared with a plain model.
+- That only the designer and its reviewer learn of a change request. Other people's replies, with
+  their cursors, are compared in pairs of runs that differ only in one. That says nothing of timing.
 - Signing in, and that a reviewer isn't shown other people's invitations.
 - That no other reply depends on a hidden draft. Every route but the admin's is searched for leaks,
   and outsiders' replies are compared in pairs of runs that differ only in a draft.
 - That a replaced token stops working on every route, even during a request or a flood of them.
-- Races between edits, invitations, approvals and publishing, and retries after a lost reply.
-- That one designer's long checks don't keep another's waiting.
-- The largest patterns, on the built server. One with 1.5 million vertices takes about a
-  second to check.
+- Races between edits, invitations, approvals, change requests, checks and publishing, and retries
+  after a lost reply.
+- That one member's long checks don't keep another's waiting, even on the same pattern.
+- The largest patterns and notes, on the built server. A pattern with 1.5 million vertices takes
+  about a second to check.
