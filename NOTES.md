@@ -1,14 +1,17 @@
 # Notes
 
 ## Open questions about the spec
-- **Which comes first, malformed notes or a 409?** The ticket only puts a stale version before a
-  position that doesn't exist. Here a bad text or number of notes gets 400 first, as a malformed
-  approval does. Then come `not_current`, `published`, and last a bad position, even a negative one.
+- **What if a draft is handed to one of its own reviewers?** The ticket allows any other member, and
+  says that invitations, approvals and requests are kept. But by rule 2 nobody approves their own
+  pattern. So here the handover withdraws that one invitation, which removes their approval and
+  dismisses their open request. Everyone else's are kept. The other choice is to refuse it.
+- **Does rule 13 still apply once the draft has been handed back?** Here it does. A request that
+  began before I handed the draft over gets 404, even if the draft is mine again when it ends.
 
 ## Rules that must always hold
 1. Nobody sees my draft but me and the reviewers I've invited.
-2. Only I edit my pattern, invite people to it and publish it. Only an invited reviewer approves it,
-   and never I myself.
+2. Only I edit my pattern, invite people to it, publish it and hand it over. Only an invited reviewer
+   approves it, and never I myself, even if I was its reviewer before it was handed to me.
 3. My approval counts only for the version that I approved, and a version number always stands for
    the same title, sheet and creases. Any edit clears it.
 4. Nothing is published without an approval of its current version.
@@ -21,17 +24,23 @@
    even by a request that had already begun. Whoever has the old one can't hold that off.
 9. Nothing is published while my change request is open, even if I ask just as the designer
    publishes.
-10. Only the designer and I can read my notes, or learn that I asked for changes.
+10. Only the current designer and I can read my notes, or learn that I asked for changes.
 11. My note always shows the words that I wrote and the crease that I pointed at, however the draft
     is edited later.
 12. My request is open until I ask again, I approve or my invitation is withdrawn, and then it never
-    changes. An edit doesn't close it.
+    changes. An edit doesn't close it, and nor does a handover to someone else.
+13. Once I've handed my draft over, nothing more that I sent as its designer is saved, even by a
+    request that had already begun.
+14. A handover never changes a draft's title, sheet, creases or version.
 
 ## Other rules
 - One approval is enough to publish when no request is open, even while other invited reviewers have
   yet to approve.
-- Designer and reviewer are roles on one pattern. Whoever creates it is its designer, and may invite
-  anyone else.
+- Designer and reviewer are roles on one pattern. Whoever creates it is its designer until they hand
+  it over, and may invite anyone else.
+- A draft can be handed to any other account, even the admin's, which can't decline it. The former
+  designer is then like any member who isn't invited, so they may be invited, and approve it.
+- A handover's refusals come in the order 404, 403, 400, 409 `published` and 422, as an invitation's do.
 - Everyone who is signed in sees a published pattern.
 - A hidden draft gets the same 404 as a missing one. But ids count up, so a member can tell from the
   gaps how many there are.
@@ -55,6 +64,8 @@
   approval, and isn't an edit.
 - A request has 1 to 20 notes. A note's text has 1 to 1,000 characters (Unicode code points), isn't
   blank and has no NUL. It's kept untrimmed. A `crease` of null is the same as none.
+- A bad text or number of notes gets 400 before any 409, as a malformed approval does. Then come
+  `not_current`, `published`, and last a bad position, even a negative one.
 - A reviewer whose invitation was withdrawn sees their own requests again if they're invited again,
   or once the pattern is published.
 - A draft returns to a reviewer's queue when it's edited, even if their request is still open.
