@@ -104,7 +104,7 @@ pub type Patterns {}
 
 Patterns is tables.Shared {
   name = "pattern"
-  fixed = ["id", "designer"]
+  fixed = ["id"]
 }
 
 pub Patterns is row_ids.Table {
@@ -401,6 +401,10 @@ pub fn OwnDraft.objectors(self, edit tx: Tx) -> List<Text> {
 // A designer may dismiss a request, but never resolve one.
 pub fn OwnDraft.dismiss_request(self, edit tx: Tx, reviewer: Str) {
   close_request(edit tx, @pattern, reviewer, :dismissed)
+}
+
+pub fn OwnDraft.give_to(self, edit tx: Tx, designer: Str) {
+  tx.must_change("update {Patterns.rows()} set designer = {designer} where id = {@pattern.id}")
 }
 
 pub data PendingReviews is Json, Row {

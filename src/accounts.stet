@@ -20,6 +20,12 @@ fn is_name(text: Str) -> Bool {
   1 <= text.size <= 40 and text.bytes.all(byte => byte is 'a'..='z' | '0'..='9' | '_' | '-')
 }
 
+pub fn refuse_unknown(edit tx: Tx, name: Name) {
+  if not access.has_account(edit tx, name) {
+    fail error.new(422, "no account has that name", code: "no_such_account")
+  }
+}
+
 data NewAccount is Json { name: Name }
 
 fn add_account(admin: Staff<Login>, edit tx: Tx, new: NewAccount) -> http.Response {

@@ -239,5 +239,14 @@ pub Migrations is db.Schema {
       "change_request",
       "(select status from pattern where id = new.pattern_id) = 'draft'",
     ),
+
+    // A draft may now change hands. It keeps its version, and so its title, sheet and creases.
+    db_rules.on_update("pattern_keeps_id", "pattern", "new.id = old.id"),
+    db_rules.on_update(
+      "handover_is_not_an_edit",
+      "pattern",
+      "new.designer = old.designer or (new.version, new.status) = (old.version, old.status)",
+    ),
+    db_rules.drop("pattern_keeps_id_and_designer"),
   ]
 }

@@ -14,6 +14,7 @@ import ./accounts
 import ./change_requests
 import ./crease_rows
 import ./database
+import ./handovers
 import ./patterns
 import ./publishing
 import ./reviews
@@ -39,6 +40,7 @@ fn add_routes(edit router: http.Router<Login>) {
   reviews.add_routes(edit router)
   change_requests.add_routes(edit router)
   publishing.add_routes(edit router)
+  handovers.add_routes(edit router)
   router.health("/healthz", () => true)
 }
 

@@ -867,6 +867,151 @@ test "when a check races an edit, its faults are those of the version that it na
   })
 }
 
+// ## Handing a draft over
+
+fn hand_over(designer: TestClient, path: Str, to: Str) -> Reply {
+  designer.post("{path}/handover", json.object().put("designer", to).finish())
+}
+
+// All that the client is shown of a pattern and its review.
+fn whole_view(client: TestClient, path: Str) -> List<Text> {
+  ["", "/invitations", "/change-requests"].map(part => client.get("{path}{part}").body)
+}
+
+test "a draft that's handed over is the new designer's, and is hidden from the former one" {
+  with_server(() => {
+    Studio { path, ann, bo, cy, di } = studio()
+    _ = (approve(bo, path), add_draft(bo, "Other"))
+    before = ann.get(path).body
+    expect hand_over(ann, path, "di").status() == 204
+    expect di.get(path).body == before.replace(`"designer":"ann"`, `"designer":"di"`)
+    expect titles(di.get("/patterns")) == ["Base"] and awaited(di) == [("Base", ["cy"])]
+    expect cy.get("/review-queue").json_at("items")
+      == `[{"id":1,"designer":"di","title":"Base","version":1}]`
+
+    expect titles(ann.get("/patterns")) == [] and awaited(ann) == []
+    for refusal in [ann.get(path), ann.put(path, design("Mine")), publish(ann, path)] {
+      expect refusal.status() == 404 and refusal.body == ann.get("/patterns/999").body
+    }
+
+    expect publish(di, path).status() == 200
+    expect ann.get(path).text_at("designer") == "di"
+  })
+}
+
+test "the new designer reads the requests from before a handover, and an open one still holds" {
+  with_server(() => {
+    Studio { path, ann, bo, cy, di } = studio()
+    _ = (ask(bo, path), approve(cy, path), hand_over(ann, path, "di"))
+    expect di.get("{path}/change-requests").json_at("items")
+      == `[{"reviewer":"bo","version":1,"state":"open","notes":` + two_notes_shown + "}]"
+    expect ann.get("{path}/change-requests").status() == 404
+    expect_objectors(publish(di, path), ["bo"])
+
+    _ = approve(bo, path)
+    expect publish(di, path).status() == 200
+    expect requests(ann, path) == [] and reviews(ann, path) == []
+  })
+}
+
+test "a handover that's refused changes nothing" {
+  with_server(() => {
+    Studio { path, ann, bo, cy, .. } = studio()
+    _ = ask(cy, path)
+    before = whole_view(ann, path)
+    expect hand_over(bo, path, "di").status() == 403
+    expect hand_over(member("ed"), path, "di").status() == 404
+    for (name, code) in [("ann", "own_pattern"), ("nobody", "no_such_account")] {
+      refusal = hand_over(ann, path, name)
+      expect refusal.status() == 422 and refusal.text_at("code") == code
+    }
+
+    for body in ["", `{}`, `{"designer":null}`, `{"designer":""}`, `{"designer":"Di"}`] {
+      expect ann.post("{path}/handover", body).status() == 400
+    }
+
+    expect whole_view(ann, path) == before
+
+    _ = (approve(bo, path), approve(cy, path), publish(ann, path))
+    published = whole_view(ann, path)
+    for name in ["di", "bo", "ann", "nobody"] {
+      refusal = hand_over(ann, path, name)
+      expect refusal.status() == 409 and refusal.text_at("code") == "published"
+    }
+
+    expect whole_view(ann, path) == published and ann.get(path).text_at("designer") == "ann"
+  })
+}
+
+test "the new designer edits, withdraws invitations and invites, even the former designer" {
+  with_server(() => {
+    Studio { path, ann, bo, di, .. } = studio()
+    _ = (approve(bo, path), hand_over(ann, path, "di"))
+    expect di.put(path, design("Base")).int_at("version") == 2
+    expect awaited(di) == [("Base", ["bo", "cy"])]
+
+    _ = (di.delete("{path}/invitations/cy"), invited(di, path, "ed"))
+    expect awaited(di) == [("Base", ["bo", "ed"])]
+
+    expect invite(di, path, "di").text_at("code") == "own_pattern"
+    expect invite(di, path, "ann").status() == 204 and approve(ann, path, 2).status() == 204
+    expect hand_over(ann, path, "bo").status() == 403
+  })
+}
+
+test "a reviewer who is handed the draft can't publish it on their own approval" {
+  with_server(() => {
+    Studio { path, ann, bo, cy, .. } = studio()
+    _ = approve(bo, path)
+    expect hand_over(ann, path, "bo").status() == 204
+    expect reviews(bo, path) == [("cy", false)] and queue(bo) == []
+    expect approve(bo, path).status() == 403
+    expect publish(bo, path).text_at("code") == "not_approved"
+
+    _ = hand_over(bo, path, "ann")
+    expect bo.get(path).status() == 404 and reviews(ann, path) == [("cy", false)]
+    _ = approve(cy, path)
+    expect publish(ann, path).status() == 200
+  })
+}
+
+test "a reviewer who is handed the draft has their own request dismissed, and nobody else's" {
+  with_server(() => {
+    Studio { path, ann, bo, cy, .. } = studio()
+    _ = (ask(bo, path), ask(cy, path))
+    expect hand_over(ann, path, "bo").status() == 204
+    expect requests(bo, path) == ["bo dismissed", "cy open"]
+    expect_objectors(publish(bo, path), ["cy"])
+  })
+}
+
+test "a retry of a handover changes nothing, even once the draft has been handed back" {
+  with_server(() => {
+    Studio { path, ann, di, .. } = studio()
+    before = whole_view(ann, path)
+    retrying = ann.with_header("idempotency-key", "k")
+    for _ in 0..2 { expect hand_over(retrying, path, "di").status() == 204 }
+    expect hand_over(ann, path, "di").status() == 404
+
+    expect hand_over(di, path, "ann").status() == 204
+    expect hand_over(retrying, path, "di").status() == 204
+    expect whole_view(ann, path) == before and di.get(path).status() == 404
+  })
+}
+
+test "of two handovers at once, just one succeeds" {
+  with_server(() => {
+    Studio { path, ann, bo, .. } = studio()
+    _ = member("ed")
+    names = ["di", "ed"]
+    statuses =
+      simulate(only: [], () => tasks.map_index(2, i => { hand_over(ann, path, names[i]).status() }))
+
+    expect statuses == [204, 404] or statuses == [404, 204]
+    expect bo.get(path).text_at("designer") == if statuses[0] == 204 { "di" } else { "ed" }
+  })
+}
+
 // ## A token that's replaced during a request
 
 // The client takes two seconds to send its body, and halfway through the admin replaces its token.
@@ -1269,12 +1414,23 @@ test "the database refuses any change to a published pattern's invitations and a
   })
 }
 
-test "the database refuses to delete a pattern, or to give it another id or designer" {
+test "the database refuses to delete a pattern, to give it another id, or to edit it in a handover" {
   with_server(() => {
     _ = (add_draft(member("ann"), "Blank", []), member("bo"))
-    expect breaks("pattern_keeps_id_and_designer", "update pattern set designer = 'bo'")
-    expect breaks("pattern_keeps_id_and_designer", "update pattern set id = 2")
+    expect breaks("handover_is_not_an_edit", "update pattern set designer = 'bo', version = 2")
+    expect breaks("edit_makes_a_version", "update pattern set designer = 'bo', title = 'Other'")
+    expect breaks("pattern_keeps_id", "update pattern set id = 2")
     expect breaks("patterns_are_never_deleted", "delete from pattern")
+  })
+}
+
+test "the database refuses to make a reviewer the designer, or to hand over a published pattern" {
+  with_server(() => {
+    Studio { path, ann, bo, .. } = studio()
+    _ = approve(bo, path)
+    expect breaks("designer_is_not_a_reviewer", "update pattern set designer = 'bo'")
+    _ = publish(ann, path)
+    expect breaks("published_is_final", "update pattern set designer = 'di'")
   })
 }
 
@@ -1332,6 +1488,22 @@ test "a database from before change requests carries on, with none" {
   })
 }
 
+test "a draft from before handovers can be handed over, with its review" {
+  steps = database.Migrations.steps[..31]
+  inserts: List<Sql> = [
+    "insert into account (name) values ('bo')",
+    "insert into pattern (designer, title, width, height) values ('admin', 'Old', 100, 100)",
+    "insert into invitation values (1, 'bo')",
+    "insert into approval values (1, 'bo', 1)",
+  ]
+  test_db.run(main, steps, inserts: inserts, () => {
+    di = member("di")
+    expect hand_over(admin(), "/patterns/1", "di").status() == 204
+    expect admin().get("/patterns/1").status() == 404
+    expect publish(di, "/patterns/1").status() == 200
+  })
+}
+
 // ## Every route
 
 fn set_up_studio(name: Str) -> Customer {
@@ -1368,7 +1540,8 @@ test "each route keeps studios apart" {
     :shared_input("POST /patterns/:id/invitations", "reviewer"),  // Anyone may be invited.
     :shared_reply("GET /published"),                              // The next test searches it.
     :grants_access("POST /patterns/:id/publish"),
-    :untested("/accounts/*"),  // Only the admin can call these.
+    :untested("POST /patterns/:id/handover"),  // It has its own test, below.
+    :untested("/accounts/*"),                  // Only the admin can call these.
   ])
 }
 
@@ -1386,8 +1559,26 @@ test "no route shows a studio's drafts, not even the list of published patterns"
   set_time_limit(5m)
   access_test.run(with_a_published_pattern, set_up_studio, [
     :shared_input("POST /patterns/:id/invitations", "reviewer"),
+    :untested("POST /patterns/:id/handover"),  // It has its own test, below.
     :untested("POST /patterns/:id/publish"),
     :untested("/accounts/*"),
+  ])
+}
+
+// Nobody leaves here. The tests above would hand their leaver a draft, and take it for a leak that
+// they still see it once their invitation to another has been withdrawn.
+fn set_up_handover(name: Str) -> Customer {
+  (designer, heir) = (member(name), member("{name}-heir"))
+  (gift, _) = (add_draft(designer, "{name}'s gift"), add_draft(designer, "{name}'s crane"))
+  _ = hand_over(designer, gift, "{name}-heir")
+  Customer { people: [designer, heir] }
+}
+
+test "one studio can't hand over another's drafts" {
+  set_time_limit(5m)
+  access_test.run(with_server, set_up_handover, [
+    :shared_input("POST /patterns/:id/handover", "designer"),  // Anyone may be handed a draft.
+    :untested("/* except /patterns /patterns/:id /patterns/:id/handover"),
   ])
 }
 

@@ -31,10 +31,7 @@ fn invite(designer: Designer, edit tx: Tx, new: NewInvitation) {
     fail error.new(422, "a designer can't review their own pattern", code: "own_pattern")
   }
 
-  if not access.has_account(edit tx, new.reviewer) {
-    fail error.new(422, "no account has that name", code: "no_such_account")
-  }
-
+  accounts.refuse_unknown(edit tx, new.reviewer)
   tx.execute("""
     insert into {draft.invitations()} (pattern_id, reviewer)
     values ({draft.pattern.id}, {new.reviewer}) on conflict (pattern_id, reviewer) do nothing

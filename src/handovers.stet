@@ -1,0 +1,35 @@
+// The route by which a designer hands a draft to another member.
+import error
+import json { Json }
+import server/db { Tx }
+import server/http
+import server/verbs { Verbs }
+import ./access { Designer, Login }
+import ./accounts { Name }
+
+pub fn add_routes(edit router: http.Router<Login>) {
+  router.with_errors(answer_retry, group => group.change("POST /patterns/:id/handover", hand_over))
+}
+
+// Whoever retries a handover is no longer the designer, so the library withholds the first reply,
+// and says 409. But that reply was an empty 204, which gives nothing away.
+fn answer_retry(_: http.Request, refusal: error.Error) -> http.Response {
+  if refusal.code != "already_done" { fail refusal }
+  http.empty(204)
+}
+
+data Handover is Json { designer: Name }
+
+fn hand_over(designer: Designer, edit tx: Tx, new: Handover) {
+  draft = designer.draft()
+  if new.designer == draft.pattern.designer {
+    fail error.new(422, "you're already its designer", code: "own_pattern")
+  }
+
+  accounts.refuse_unknown(edit tx, new.designer)
+
+  // Nobody reviews their own pattern, so any invitation of theirs is withdrawn, with its approval.
+  draft.dismiss_request(edit tx, new.designer)
+  tx.execute("delete from {draft.invitations()} where reviewer = {new.designer}")
+  draft.give_to(edit tx, new.designer)
+}
