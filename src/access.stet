@@ -19,7 +19,8 @@ import ./visibility { Invitation, is_invited, may_see }
 // ## Signing in
 
 // An account's name never changes and is never reused. The admin's has no stored token.
-pub type Login { name: Text, token_hash: List<u8>? }
+// `last_handover` is the number of their latest handover when the request began, or 0.
+pub type Login { name: Text, token_hash: List<u8>?, last_handover: Int }
 
 // In order, since the library knows a rank by its number.
 pub type Rank = member | admin
@@ -36,36 +37,48 @@ pub fn sign_in(request: http.SignInRequest, admin_token: keys.Key) -> auth.SignI
   }
 
   if proof is not none {
-    admin = Login { name: admin_name, token_hash: none }
-    return auth.by_proof_lookup_with_id(proof, _ => :found(copy admin, Int(Rank.admin)), name_of)
+    return auth.by_proof_lookup_with_id(proof, _ => look_up(none, :admin), name_of)
   }
 
-  auth.by_hash_with_id(request.bearer(), hash => {
-    account = Accounts.whole().find_by_token<Account>("token_hash", hash) else return :unknown
-    :found(Login { name: account.name, token_hash: copy hash[..] }, Int(Rank.member))
-  }, name_of)
+  auth.by_hash_with_id(request.bearer(), hash => look_up(copy hash[..], :member), name_of)
+}
+
+data LoginRow is Row { name: Text, last_handover: Int }
+
+fn look_up(take token_hash: List<u8>?, rank: Rank) -> auth.LookupResult<Login> {
+  account = Accounts.rows().where(match rank {
+    :admin => "name = {admin_name}"
+    :member => "token_hash = {token_hash}"
+  })
+
+  found = db.one<LoginRow>("""
+    select name, (select coalesce(max(number), 0) from {Handovers.rows()}
+      where former_designer = account.name) as last_handover
+    from {account}
+    """)
+    else return :unknown
+  :found(Login { name: found.name, token_hash, last_handover: found.last_handover }, Int(rank))
 }
 
 fn name_of(login: Login) -> Text { login.name }
 
 // Someone whose token is still their account's. Sign-in can't say that, since the token may be
 // replaced while a body arrives or a draft is checked. Every way to a pattern starts from this.
-pub check Member { name: Text, token_hash: List<u8>? }
+pub check Member { name: Text, token_hash: List<u8>?, may_write: Bool }
 
 pub Member is verbs.Caller<Login> {
   checks = ["current token"]
   fn admit(take by: SignedIn<Login>, _: (), edit tx: Tx) -> Member {
     claim if succeeds { result.name == old by.id.name }
 
-    confirm(edit tx, by.id)
+    confirm(edit tx, by.id.name, by.id.token_hash)
   }
 }
 
-fn confirm(edit tx: Tx, login: Login) -> Member {
-  claim if succeeds { result.name == login.name }
+fn confirm(edit tx: Tx, name: Str, token_hash: List<u8>?) -> Member {
+  claim if succeeds { result.name == name }
 
-  account = Accounts.rows()
-    .where("name = {login.name} and token_hash is not distinct from {login.token_hash}")
+  account = Accounts.rows().where("name = {name} and token_hash is not distinct from {token_hash}")
   found = tx.one<Bool>("select current_setting('transaction_read_only') = 'off' from {account}")
   may_write = found else fail token_replaced()
 
@@ -75,7 +88,7 @@ fn confirm(edit tx: Tx, login: Login) -> Member {
     fail token_replaced()
   }
 
-  Member { name: login.name, token_hash: login.token_hash }
+  Member { name, token_hash, may_write }
 }
 
 fn token_replaced() -> error.Error { error.new(401, "that token has been replaced") }
@@ -133,6 +146,9 @@ Invitations is tables.Shared { name = "invitation" }
 
 pub type Approvals {}
 Approvals is tables.Shared { name = "approval" }
+
+type Handovers {}
+Handovers is tables.Shared { name = "handover" }
 
 // The caller's invitations to any of these patterns.
 fn find_invitations(edit tx: Tx, caller: Member, ids: [Int]) -> List<Invitation> {
@@ -240,7 +256,7 @@ pub Viewer is verbs.Caller<Login> {
       }
     }
 
-    find_visible(edit tx, confirm(edit tx, by.id), given.id)
+    find_visible(edit tx, confirm(edit tx, by.id.name, by.id.token_hash), given.id)
   }
 }
 
@@ -271,7 +287,7 @@ pub fn Viewer.admit_again(self, edit tx: Tx) -> Viewer {
     }
   }
 
-  caller = confirm(edit tx, Login { name: @name, token_hash: @token_hash })
+  caller = confirm(edit tx, @name, @token_hash)
   find_visible(edit tx, caller, @pattern.id.value)
 }
 
@@ -321,17 +337,40 @@ pub Designer is verbs.Caller<Login> {
   fn admit(take by: SignedIn<Login>, given: InPath, edit tx: Tx) -> Designer {
     claim if succeeds { result.pattern.designer == old by.id.name }
 
-    // The designer is never turned away from a pattern that was found.
+    // The designer is never turned away from a pattern that was found, unless they've handed it
+    // over during this request.
     claim if fails {
       confirm failed _
         or find_visible failed _
         or any find_visible(_, _, _) returned viewer { viewer.pattern.designer != old by.id.name }
+        or lock failed _
+        or has_handed_over failed _
+        or has_handed_over returned true
     }
 
-    pattern = find_visible(edit tx, confirm(edit tx, by.id), given.id).pattern
+    caller = confirm(edit tx, by.id.name, by.id.token_hash)
+    pattern = find_visible(edit tx, caller, given.id).pattern
     if pattern.designer != by.id.name { fail error.forbidden("only the designer may do that") }
+    if caller.may_write { lock(edit tx, pattern) }
+    if has_handed_over(edit tx, by.id, pattern) { fail error.not_found() }
     Designer { pattern }
   }
+}
+
+// A write that waited for its turn may be reading rows from before a handover, and Postgres would
+// save it as if it had come first. Locking a row that has since changed makes it start again.
+fn lock(edit tx: Tx, pattern: Pattern) {
+  _ = tx.one<Int>("select id from {Patterns.rows()} where id = {pattern.id} for share")
+}
+
+// Since their request began. They may be its designer all the same, if it has been handed back.
+fn has_handed_over(edit tx: Tx, login: Login, pattern: Pattern) -> Bool {
+  number = tx.one<Int>("""
+    select number from {Handovers.rows()}
+    where pattern_id = {pattern.id} and former_designer = {login.name}
+      and number > {login.last_handover} limit 1
+    """)
+  number is not none
 }
 
 // The right to change a pattern, which ends when it's published.
@@ -404,6 +443,10 @@ pub fn OwnDraft.dismiss_request(self, edit tx: Tx, reviewer: Str) {
 }
 
 pub fn OwnDraft.give_to(self, edit tx: Tx, designer: Str) {
+  tx.execute("""
+    insert into {Handovers.rows()} (pattern_id, former_designer)
+    values ({@pattern.id}, {@pattern.designer})
+    """)
   tx.must_change("update {Patterns.rows()} set designer = {designer} where id = {@pattern.id}")
 }
 
@@ -462,7 +505,8 @@ pub Reviewer is verbs.Caller<Login> {
       }
     }
 
-    Viewer { pattern, invitations, .. } = find_visible(edit tx, confirm(edit tx, by.id), given.id)
+    caller = confirm(edit tx, by.id.name, by.id.token_hash)
+    Viewer { pattern, invitations, .. } = find_visible(edit tx, caller, given.id)
     if not visibility.has_invitation(by.id.name, pattern, invitations) {
       fail error.forbidden("only an invited reviewer may do that")
     }

@@ -248,5 +248,28 @@ pub Migrations is db.Schema {
       "new.designer = old.designer or (new.version, new.status) = (old.version, old.status)",
     ),
     db_rules.drop("pattern_keeps_id_and_designer"),
+
+    // A member's writes take turns, so their handovers are committed in the order of `number`.
+    db.step(
+      "create_handover",
+      """
+        create table handover (
+          number bigserial,
+          pattern_id bigint not null references pattern,
+          former_designer text not null references account,
+          primary key (pattern_id, number));
+        create index handover_by_former_designer on handover (former_designer, number)
+        """,
+    ),
+    db_rules.on_update(
+      "handover_is_recorded",
+      "pattern",
+      """
+        new.designer = old.designer or old.designer
+          = (select former_designer from handover where pattern_id = new.id order by number desc limit 1)
+        """,
+    ),
+    db_rules.on_update("handovers_never_change", "handover", "false"),
+    db_rules.on_delete("handovers_are_never_deleted", "handover", "false"),
   ]
 }

@@ -1012,6 +1012,105 @@ test "of two handovers at once, just one succeeds" {
   })
 }
 
+// ## A draft that's handed over during a request
+
+// The method, path and body of each write that a designer can make in a studio.
+fn designer_writes(path: Str) -> List<(Text, Text, Text)> {
+  [
+    ("PUT", copy path, design("Wiped", [])),
+    ("POST", "{path}/invitations", `{"reviewer":"admin"}`),
+    ("DELETE", "{path}/invitations/cy", `{}`),
+    ("POST", "{path}/publish", `{}`),
+    ("POST", "{path}/handover", `{"designer":"admin"}`),
+  ]
+}
+
+test "once a handover has been answered, nothing more is saved by the former designer" {
+  set_time_limit(2m)
+  with_server(() => {
+    Studio { path, ann, bo, di, .. } = studio()
+    _ = approve(bo, path)
+    (method, target, body) = designer_writes(path)[each(0..4)]
+    _ = simulate(only: [], () => tasks.map_index(2, i => {
+      if i == 0 {
+        expect ann.call(method, target, body).status() is 200 | 204 | 404
+        return
+      }
+
+      expect hand_over(ann, path, "di").status() is 204 | 409
+      at_first = whole_view(di, path)
+      wait(1m)
+      expect whole_view(di, path) == at_first
+    }))
+  })
+}
+
+test "a write that began before a handover is refused, even if the draft has been handed back" {
+  is_handed_back = each(false, true)
+  with_server(() => {
+    Studio { path, ann, bo, di, .. } = studio()
+    _ = approve(bo, path)
+    before = whole_view(ann, path)
+    for (method, target, body) in designer_writes(path) {
+      statuses = tasks.map_index(2, i => {
+        if i == 0 {
+          return ann.with_slow_body(2s).call(method, target, body).status()
+        }
+
+        wait(1s)
+        status = hand_over(ann, path, "di").status()
+        if is_handed_back { _ = hand_over(di, path, "ann") }
+        status
+      })
+
+      if not is_handed_back { _ = hand_over(di, path, "ann") }
+      expect statuses == [404, 204] and whole_view(ann, path) == before
+    }
+
+    expect publish(ann, path).status() == 200
+  })
+}
+
+test "a handover stops only the writes to that draft, and the admin's as it does anyone's" {
+  with_server(() => {
+    di = member("di")
+    paths = [add_draft(admin()), add_draft(admin(), "Other")]
+    statuses = tasks.map_index(3, i => {
+      if i < 2 {
+        return admin().with_slow_body(2s).put(paths[i], design("Late")).status()
+      }
+
+      wait(1s)
+      _ = hand_over(admin(), paths[0], "di")
+      hand_over(di, paths[0], "admin").status()
+    })
+
+    expect statuses == [404, 200, 204]
+    expect admin().put(paths[0], design("New")).int_at("version") == 2
+  })
+}
+
+test "whatever races a handover, the new designer isn't left as a reviewer" {
+  set_time_limit(2m)
+  rival = each(0..3)
+  with_server(() => {
+    Studio { path, ann, bo, di, .. } = studio()
+    (name, heir) = if rival == 0 { ("di", di) } else { ("bo", bo) }
+    statuses = simulate(only: [], () => tasks.map_index(2, i => {
+      if i == 0 { return hand_over(ann, path, name).status() }
+      match rival {
+        0 => invite(ann, path, "di").status()
+        1 => approve(bo, path).status()
+        else => ask(bo, path).status()
+      }
+    }))
+
+    expect statuses == [204, 204] or statuses == [204, if rival == 0 { 404 } else { 403 }]
+    expect reviews(heir, path).all(review => review.0 != name)
+    expect publish(heir, path).text_at("code") == "not_approved"
+  })
+}
+
 // ## A token that's replaced during a request
 
 // The client takes two seconds to send its body, and halfway through the admin replaces its token.
@@ -1414,11 +1513,19 @@ test "the database refuses any change to a published pattern's invitations and a
   })
 }
 
+// Makes these changes to Ann's pattern, and records that she has handed it over.
+fn recorded_handover(changes: sql.Fragment<access.Patterns>) -> sql.Statement {
+  """
+    with recorded as (insert into handover (pattern_id, former_designer) values (1, 'ann'))
+    update pattern set {changes}
+    """
+}
+
 test "the database refuses to delete a pattern, to give it another id, or to edit it in a handover" {
   with_server(() => {
     _ = (add_draft(member("ann"), "Blank", []), member("bo"))
-    expect breaks("handover_is_not_an_edit", "update pattern set designer = 'bo', version = 2")
-    expect breaks("edit_makes_a_version", "update pattern set designer = 'bo', title = 'Other'")
+    expect breaks("handover_is_not_an_edit", recorded_handover("designer = 'bo', version = 2"))
+    expect breaks("edit_makes_a_version", recorded_handover("designer = 'bo', title = 'Other'"))
     expect breaks("pattern_keeps_id", "update pattern set id = 2")
     expect breaks("patterns_are_never_deleted", "delete from pattern")
   })
@@ -1428,9 +1535,20 @@ test "the database refuses to make a reviewer the designer, or to hand over a pu
   with_server(() => {
     Studio { path, ann, bo, .. } = studio()
     _ = approve(bo, path)
-    expect breaks("designer_is_not_a_reviewer", "update pattern set designer = 'bo'")
+    expect breaks("designer_is_not_a_reviewer", recorded_handover("designer = 'bo'"))
     _ = publish(ann, path)
-    expect breaks("published_is_final", "update pattern set designer = 'di'")
+    expect breaks("published_is_final", recorded_handover("designer = 'di'"))
+  })
+}
+
+test "the database refuses a handover that isn't recorded, and never forgets one" {
+  with_server(() => {
+    Studio { path, ann, di, .. } = studio()
+    expect breaks("handover_is_recorded", "update pattern set designer = 'di'")
+    _ = (hand_over(ann, path, "di"), hand_over(di, path, "ann"))
+    expect breaks("handover_is_recorded", "update pattern set designer = 'di'")
+    expect breaks("handovers_never_change", "update handover set former_designer = 'bo'")
+    expect breaks("handovers_are_never_deleted", "delete from handover")
   })
 }
 
