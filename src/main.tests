@@ -999,6 +999,25 @@ test "a retry of a handover changes nothing, even once the draft has been handed
   })
 }
 
+test "a former designer's retries save nothing, and show nothing that came after the handover" {
+  with_server(() => {
+    (ann, di) = (member("ann"), member("di"))
+    (adding, editing) =
+      (ann.with_header("idempotency-key", "a"), ann.with_header("idempotency-key", "e"))
+    added = adding.post("/patterns", design("Base"))
+    path = "/patterns/{added.int_at("id")}"
+    _ = (
+      editing.put(path, design("Edited")),
+      hand_over(ann, path, "di"),
+      di.put(path, design("Di's")),
+    )
+    before = whole_view(di, path)
+    expect adding.post("/patterns", design("Base")).body == added.body
+    expect editing.put(path, design("Edited")).status() == 404
+    expect whole_view(di, path) == before and titles(ann.get("/patterns")) == []
+  })
+}
+
 test "of two handovers at once, just one succeeds" {
   with_server(() => {
     Studio { path, ann, bo, .. } = studio()
@@ -1196,6 +1215,7 @@ type Action =
   | agree(is_current: Bool)
   | object(is_current: Bool, crease: Int)
   | release
+  | give(Person)
 
 // One pattern. An action changes only its own, so the server mustn't let it count for another.
 data Model {
@@ -1304,6 +1324,12 @@ fn Model.apply(edit self, who: Person, action: Action) -> Int {
       @is_published = true
       200
     }
+    :give(other) if other == @designer => 422
+    :give(other) => {
+      _ = @apply(who, :drop(other))  // Nobody reviews their own pattern.
+      @designer = other
+      204
+    }
   }
 }
 
@@ -1318,18 +1344,20 @@ fn send(client: TestClient, model: Model, action: Action) -> Reply {
       ask(client, path, if is_current { version } else { version - 1 }, note_on(crease))
     }
     :release => publish(client, path)
+    :give(other) => hand_over(client, path, other.name)
   }
 }
 
 // Most steps are by someone who may take them, so that a run gets as far as publishing.
 fn random_step(edit rng: random.Rng, designer: Person) -> (Person, Action) {
   reviewer = Person.all.filter(each => each != designer)[rng.below(2)]
-  action: Action = match rng.below(13) {
+  action: Action = match rng.below(14) {
     0 | 1 => :redraw(rng.below(2) == 0)
     2 | 3 => :ask(Person.all[rng.below(3)])
     4 => :drop(reviewer)
     5..=7 => :agree(rng.below(4) > 0)
     8..=10 => :object(rng.below(4) > 0, rng.below(2))
+    11 => :give(Person.all[rng.below(3)])
     else => :release
   }
 
@@ -1342,6 +1370,7 @@ fn expect_pattern(client: TestClient, who: Person, model: Model) {
   expect shown.status() == if model.shows_to(who) { 200 } else { 404 }
   if not model.shows_to(who) { return }
   expect shown.int_at("version") == model.version
+  expect shown.text_at("designer") == model.designer.name and shown.text_at("title") == model.title
   expect shown.json_at("creases") == json.encode(model.creases())
   expect reviews(client, model.path) == model.reviews_shown_to(who)
   expect client.get("{model.path}/change-requests").json_at("items")
@@ -1362,7 +1391,7 @@ fn expect_pending(client: TestClient, who: Person, models: [Model]) {
     == drafts.map(draft => (draft.title, draft.awaiting(), draft.objectors()))
 }
 
-// Two of the patterns have one designer, and each designer may review the other's.
+// Two of the patterns start with one designer, and each designer may review the other's.
 test "the server agrees with a plain model" {
   set_time_limit(5m)
   var rng = random.new(each(0..12))
@@ -1380,7 +1409,7 @@ test "the server agrees with a plain model" {
       expect reply.status() == models[at].apply(who, action)
 
       for person in Person.all { expect_pattern(clients[Int(person)], person, models[at]) }
-      for person in [Person.ann, :bo] { expect_pending(clients[Int(person)], person, models) }
+      for person in Person.all { expect_pending(clients[Int(person)], person, models) }
       expect_lists(clients[Int(who)], who, models)
     }
 
@@ -1719,7 +1748,7 @@ const short_pages: List<Text> = [
 fn try_each_write(client: TestClient, path: Str) {
   _ = (client.put(path, design("Mine")), publish(client, path), approve(client, path))
   _ = (invite(client, path, "cy"), client.delete("{path}/invitations/cy"))
-  _ = ask(client, path)
+  _ = (ask(client, path), hand_over(client, path, "cy"))
 }
 
 test "no reply tells an outsider whether a draft exists" {
@@ -1735,14 +1764,15 @@ test "no reply tells an outsider whether a draft exists" {
   })
 }
 
-test "no reply tells an outsider, or a former reviewer, what's in a draft or who has approved it" {
+test "no reply tells an outsider, or a former reviewer or designer, of a draft's edits or approvals" {
   set_time_limit(5m)
   two_worlds.run(with_server, worlds => {
-    ann = member("ann")
-    path = add_draft(ann, "Secret")
+    (ann, founder) = (member("ann"), member("fay"))
+    path = add_draft(founder, "Secret")
+    expect hand_over(founder, path, "ann").status() == 204
     (di, leaver) = (member("di"), invited(ann, path, "ed"))
     _ = (approve(leaver, path), ann.delete("{path}/invitations/ed"))
-    outsiders = set_up_neighbors(ann) + [leaver]
+    outsiders = set_up_neighbors(ann) + [leaver, founder]
     _ = worlds.secretly_either(
       owner: ann,
       outsiders,
