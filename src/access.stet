@@ -337,6 +337,18 @@ pub Designer is verbs.Caller<Login> {
   fn admit(take by: SignedIn<Login>, given: InPath, edit tx: Tx) -> Designer {
     claim if succeeds { result.pattern.designer == old by.id.name }
 
+    claim if succeeds {
+      any has_handed_over(_, login, asked) returned has {
+        not has and login == old by.id and asked == result.pattern
+      }
+    }
+
+    claim before has_handed_over(_, _, asked) {
+      any confirm(_, _, _) returned caller {
+        not caller.may_write or lock(pattern: asked) returned _
+      }
+    }
+
     // The designer is never turned away from a pattern that was found, unless they've handed it
     // over during this request.
     claim if fails {
@@ -365,6 +377,10 @@ fn lock(edit tx: Tx, pattern: Pattern) {
 
 // Since their request began. They may be its designer all the same, if it has been handed back.
 fn has_handed_over(edit tx: Tx, login: Login, pattern: Pattern) -> Bool {
+  claim if succeeds {
+    any Tx.one<Int>(_, _) returned found { result == (found is not none) }
+  }
+
   number = tx.one<Int>("""
     select number from {Handovers.rows()}
     where pattern_id = {pattern.id} and former_designer = {login.name}

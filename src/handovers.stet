@@ -4,7 +4,7 @@ import json { Json }
 import server/db { Tx }
 import server/http
 import server/verbs { Verbs }
-import ./access { Designer, Login }
+import ./access { Designer, Login, OwnDraft }
 import ./accounts { Name }
 
 pub fn add_routes(edit router: http.Router<Login>) {
@@ -21,6 +21,19 @@ fn answer_retry(_: http.Request, refusal: error.Error) -> http.Response {
 data Handover is Json { designer: Name }
 
 fn hand_over(designer: Designer, edit tx: Tx, new: Handover) {
+  claim if succeeds { OwnDraft.give_to returned _ }
+  claim before OwnDraft.give_to(given, _, name) {
+    given.pattern == designer.pattern
+      and given.pattern.status is :draft
+      and name == new.designer
+      and name != given.pattern.designer
+  }
+
+  // It doesn't touch the design, or the approvals that stand for it.
+  claim OwnDraft.row never called
+    and OwnDraft.creases never called
+    and OwnDraft.clear_approvals never called
+
   draft = designer.draft()
   if new.designer == draft.pattern.designer {
     fail error.new(422, "you're already its designer", code: "own_pattern")

@@ -34,6 +34,9 @@ claim never uses access.OwnDraft.creases except [
 // Only `ask_for_changes` is proved to save a request's notes as they were written.
 claim never uses access.ReviewedDraft.open_request except [change_requests.ask_for_changes]
 
+// Only `hand_over` is proved to give a draft to the member whom its designer named.
+claim never uses access.OwnDraft.give_to except [handovers.hand_over]
+
 fn add_routes(edit router: http.Router<Login>) {
   accounts.add_routes(edit router)
   patterns.add_routes(edit router)
