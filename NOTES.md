@@ -40,6 +40,9 @@
   it over, and may invite anyone else.
 - A draft can be handed to any other account, even the admin's, which can't decline it. The former
   designer is then like any member who isn't invited, so they may be invited, and approve it.
+- A former designer who retries the `POST /patterns` that made the draft gets its first reply again,
+  which has nothing from later on. A retry of another write gets 404 or 409 `already_done`, though that
+  of the handover itself gets 204.
 - A handover's refusals come in the order 404, 403, 400, 409 `published` and 422, as an invitation's do.
 - Everyone who is signed in sees a published pattern.
 - A hidden draft gets the same 404 as a missing one. But ids count up, so a member can tell from the

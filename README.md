@@ -33,7 +33,7 @@ Each takes a bearer token, apart from `GET /healthz`.
 | `POST /accounts` | Admin | Adds `{name}`, and returns its `token`, which is shown only once |
 | `POST /accounts/:name/token` | Admin | Replaces that account's token. A request that's still arriving or being checked with the old one gets 401 |
 | `POST /patterns` | Anyone | Adds a draft, `{title, sheet, creases}`, whose designer is the caller |
-| `GET /patterns` | Anyone | Lists the patterns that the caller designed or is invited to |
+| `GET /patterns` | Anyone | Lists the patterns whose designer is the caller, or that they're invited to |
 | `GET /published` | Anyone | Lists the published patterns |
 | `GET /patterns/:id` | Whoever may see it | Shows it, with its `version` and `creases` |
 | `PUT /patterns/:id` | Designer | Replaces the design, raises the version and clears the approvals |
@@ -47,6 +47,7 @@ Each takes a bearer token, apart from `GET /healthz`.
 | `GET /review-queue` | Anyone | Lists, as `{id, designer, title, version}`, the drafts that the caller is invited to, and on whose current version they have neither an approval nor an open request |
 | `GET /patterns/:id/faults` | Whoever may see it | Shows `{version, faults}`, the faults that publishing that version would name |
 | `POST /patterns/:id/publish` | Designer | Publishes it, or says why not |
+| `POST /patterns/:id/handover` | Designer | Makes `{designer}`, any other member, the draft's designer |
 
 A list is `{items, next}`, with up to 100 items (`?limit=`). Pass `next` as `?after=` for more. To
 retry a write to a pattern safely, send an `idempotency-key` header.
@@ -72,6 +73,16 @@ A bad note gets 400, with its `field`. When a note with a `crease` is read back,
 A request is `open` until its reviewer asks again (`replaced`) or approves (`resolved`), or their
 invitation is withdrawn (`dismissed`). An edit doesn't close it. While any is open, publishing gets
 409 `changes_requested`, with the names of its `reviewers`.
+
+## Handing a draft over
+A handover takes effect at once, and isn't an edit. The draft keeps its id, version, invitations,
+approvals and change requests, and the former designer is left like any member who isn't invited.
+Your own name gets 422 `own_pattern`, and one with no account gets 422 `no_such_account`.
+
+- Nobody reviews their own pattern. So if the new designer was a reviewer, their invitation is
+  withdrawn, which removes their approval and dismisses their open request.
+- A write that the former designer had already begun gets 404, even if the draft has been handed back.
+- A retry with the same `idempotency-key` gets 204 and changes nothing. Keys last for a day.
 
 ## Coordinates and tolerance
 - A sheet is a rectangle from (0, 0) to (`width`, `height`), up to 1,000,000 each way. Coordinates
@@ -116,6 +127,13 @@ is the true angle is only tested, and so is writing a refusal as JSON.
   `line` is the crease at that position among those that were loaded, and a position is refused
   exactly when there's none. Saving them and reading them back is only tested.
 
+**Proved: handing over**
+- The route gives away only the draft that was found for its designer, and only to the name that was
+  sent, which isn't their own. It calls nothing that edits a design or clears its approvals.
+- A caller is taken for a pattern's designer only once the database has reported that they haven't
+  handed it over since the request signed in, and for a write, after its row has been locked. That
+  those two statements stop every write that had begun is only tested.
+
 **Proved: who sees a draft**
 - A caller gets a pattern by its id only if it's published, its row names them as its designer, or
   the database has returned an invitation that names both. They're taken for its designer or its
@@ -135,7 +153,9 @@ proved that the pattern which is fetched is the one asked for, or that all of it
 **Enforced by the database, on every insert, update and delete**
 - An approval is of the current version, and by an invited reviewer who isn't the designer.
 - A pattern's title, sheet and creases change only with a new version, which starts with no
-  approvals. Its id and designer never change, and it's never deleted.
+  approvals. Its id never changes, and it's never deleted.
+- Only a draft changes hands, and never to someone who is still invited to it. The update that does
+  so leaves its version, title and sheet alone, and needs a record of the handover, which never changes.
 - A request's notes, reviewer and version never change, nor does its state once it's closed, and
   it's never deleted. A reviewer has at most one open on a pattern, and only while they're invited
   and haven't approved.
@@ -152,8 +172,9 @@ proved that the pattern which is fetched is the one asked for, or that all of it
 - That no other reply depends on a hidden draft. Every route but the admin's is searched for leaks,
   and outsiders' replies are compared in pairs of runs that differ only in a draft.
 - That a replaced token stops working on every route, even during a request or a flood of them.
-- Races between edits, invitations, approvals, change requests, checks and publishing, and retries
-  after a lost reply.
+- Races between edits, invitations, approvals, change requests, checks, handovers and publishing,
+  and retries after a lost reply.
+- That a handover keeps the rest of the review, and that the former designer sees no more of the draft.
 - That one member's long checks don't keep another's waiting, even on the same pattern.
 - The largest patterns and notes, on the built server. A pattern with 1.5 million vertices takes
   about a second to check.
