@@ -149,6 +149,51 @@ def test_asking_while_publishing(ann, bo, cy, pool):
         assert statuses in [(200, 409), (409, 204)], statuses
 
 
+def test_handing_over_the_largest(ann, bo, cy, pool):
+    """A check that began before a handover publishes nothing, even if the draft is back when it ends."""
+    pattern = lattice(MAX_CREASES // 4)
+    path = shared_draft(ann, pattern, ["bo"])
+    must(204, bo, "POST", f"{path}/approvals", {"version": 1})
+    before = must(200, ann, "GET", path)
+    publishing = pool.submit(call, ann, "POST", f"{path}/publish")
+    time.sleep(0.1)
+    started = time.monotonic()
+    must(204, ann, "POST", f"{path}/handover", {"designer": "cy"})
+    must(204, cy, "POST", f"{path}/handover", {"designer": "ann"})
+    print(f"{time.monotonic() - started:.2f} s to hand the largest draft over and back")
+    assert publishing.result()[0] == 404, publishing.result()
+    assert must(200, ann, "GET", path) == before
+    must(200, ann, "POST", f"{path}/publish")
+
+
+def test_inviting_while_handing_over(ann, cy):
+    """Invitations that are queued behind a handover aren't saved once it has been answered."""
+    names = [f"guest{number:02}" for number in range(12)]
+    for name in names:
+        member(name)
+    with ThreadPoolExecutor(len(names) + 1) as pool:
+        for _ in range(30):
+            path = shared_draft(ann, pleats(1), [])
+            handing = pool.submit(must, 204, ann, "POST", f"{path}/handover", {"designer": "cy"})
+            inviting = [pool.submit(call, ann, "POST", f"{path}/invitations", {"reviewer": name}) for name in names]
+            handing.result()
+            at_first = [review["reviewer"] for review in must(200, cy, "GET", f"{path}/invitations")["items"]]
+            statuses = [invitation.result()[0] for invitation in inviting]
+            assert statuses == [204 if name in at_first else 404 for name in names], (statuses, at_first)
+
+
+def test_handing_over_a_collection(ann, bo):
+    """Two designers swap fifty drafts each, all at once."""
+    gifts = [(giver, name, shared_draft(giver, pleats(1), [])) for giver, name in [(ann, "bo"), (bo, "ann")] * 50]
+
+    def give(giver, name, path):
+        must(204, giver, "POST", f"{path}/handover", {"designer": name})
+        must(404, giver, "GET", path)
+
+    with ThreadPoolExecutor(len(gifts)) as pool:
+        list(pool.map(lambda gift: give(*gift), gifts))
+
+
 def test_edit_during_check(ann, bo, pool):
     """The checks of version 1 pass, but mustn't let a bad version 2 be published."""
     path = f"/patterns/{must(201, ann, 'POST', '/patterns', lattice(600))['id']}"
@@ -263,6 +308,9 @@ def main():
             test_largest_patterns(ann, bo)
             test_edit_during_check(ann, bo, pool)
             test_asking_while_publishing(ann, bo, cy, pool)
+            test_handing_over_the_largest(ann, bo, cy, pool)
+        test_inviting_while_handing_over(ann, cy)
+        test_handing_over_a_collection(ann, bo)
         test_longest_notes(ann, bo)
         test_reviewers_at_once(ann)
         test_flood_of_fault_checks(ann, bo)
