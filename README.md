@@ -114,9 +114,9 @@ is the true angle is only tested, and so is writing a refusal as JSON.
   loaded for it, it still has the version that it had then, and the database has reported an
   approval and no open request. That the loaded creases are that version's rests on the database's
   rules below.
-- Once a draft has been found for its designer, it's published if it passes, unless it was edited
-  meanwhile, the database reports an open request or no approval or fails, or the server is too busy
-  to check it.
+- Once a draft has been found for its designer, it's published if it passes, unless it was edited or
+  handed over meanwhile, the database reports an open request or no approval or fails, or the server
+  is too busy to check it.
 - If the database reports open requests, the refusal has every name that it gave.
 - Approving and asking for changes succeed only for the current version of a draft.
 - `GET /patterns/:id/faults` gives the version that it loaded, and what the same checks find in the
