@@ -369,7 +369,7 @@ pub Designer is verbs.Caller<Login> {
   }
 }
 
-// A write that waited for its turn may be reading rows from before a handover, and Postgres would
+// A write that waited for its turn may be reading rows from before a handover, and Postgres may
 // save it as if it had come first. Locking a row that has since changed makes it start again.
 fn lock(edit tx: Tx, pattern: Pattern) {
   _ = tx.one<Int>("select id from {Patterns.rows()} where id = {pattern.id} for share")
