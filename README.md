@@ -95,6 +95,10 @@ Your own name gets 422 `own_pattern`, and one with no account gets 422 `no_such_
   point, since one that only passes close by doesn't meet it.
 
 ## What's proved, and what's tested
+The proofs cover what the server does with the database's answers, and can't see what a SQL statement
+does. So it's only tested that signing in finds the right caller, that the pattern which is fetched
+is the one asked for, and that designs, notes and handovers are saved as they were sent.
+
 **Proved: the folding checks**
 - A design within the size limits is refused for its creases exactly when one leaves the sheet, has
   no length or overlaps another. Neither route that saves a design lets such a flaw through, and the
@@ -110,29 +114,32 @@ These take a crease's angle to be what `atan2` gives, rounded to a millionth of 
 is the true angle is only tested, and so is writing a refusal as JSON.
 
 **Proved: publishing and approving**
-- A draft is marked as published only if the checks passed on its sheet and on the creases that were
-  loaded for it, it still has the version that it had then, and the database has reported an
-  approval and no open request. That the loaded creases are that version's rests on the database's
-  rules below.
-- Once a draft has been found for its designer, it's published if it passes, unless it was edited or
-  handed over meanwhile, the database reports an open request or no approval or fails, or the server
-  is too busy to check it.
+- A draft is published only if it passed the checks, it still has the version that was checked, and
+  the database has reported an approval and no open request. That the checked creases are that
+  version's rests on the database's rules below.
+- A draft that meets all of those is published, unless the database fails, or its designer handed it
+  over or had their token replaced meanwhile. It isn't proved that a check finishes, and on a busy
+  server a long one can fail with 500 (see REVIEWS.md).
 - If the database reports open requests, the refusal has every name that it gave.
 - Approving and asking for changes succeed only for the current version of a draft.
 - `GET /patterns/:id/faults` gives the version that it loaded, and what the same checks find in the
   creases that it loaded.
 
 **Proved: notes**
-- The notes that are handed over to be saved have the reviewer's words and positions, in order. Each
-  `line` is the crease at that position among those that were loaded, and a position is refused
-  exactly when there's none. Saving them and reading them back is only tested.
+- The notes to be saved have the reviewer's words and positions, in order. Each `line` is the crease
+  that was loaded for that position, and a position is refused exactly when it has no crease.
+  Reading them back is only tested.
 
 **Proved: handing over**
-- The route gives away only the draft that was found for its designer, and only to the name that was
-  sent, which isn't their own. It calls nothing that edits a design or clears its approvals.
-- A caller is taken for a pattern's designer only once the database has reported that they haven't
-  handed it over since the request signed in, and for a write, after its row has been locked. That
-  those two statements stop every write that had begun is only tested.
+- Only a draft is handed over, only by its designer, and only to the name that they sent, which
+  can't be their own.
+- A handover isn't an edit. What's proved is that it takes none of the steps by which an edit
+  replaces a design and clears its approvals. The database's rules keep the design as it was. That
+  the other reviewers keep their invitations, approvals and requests is only tested.
+- A handover stops the writes that its designer had begun. What's proved is that each write locks
+  the pattern, and is refused if the database then reports that they've handed it over since that
+  request signed in. A request that was sent before the handover, but signs in after the draft is
+  handed back, isn't stopped (see REVIEWS.md).
 
 **Proved: who sees a draft**
 - A caller gets a pattern by its id only if it's published, its row names them as its designer, or
@@ -141,9 +148,6 @@ is the true angle is only tested, and so is writing a refusal as JSON.
 - The function that decides this turns away nobody else, and refuses a hidden draft exactly as it
   does a missing one. That says nothing of timing. Ids count up, so a member can tell how many
   patterns there are.
-
-No proof can see what a SQL statement does, or that signing in found the right caller. Nor is it
-proved that the pattern which is fetched is the one asked for, or that all of its creases are saved.
 
 **Checked on every call**
 - `GET /patterns`, `GET /published`, `GET /pending-reviews` and `GET /review-queue` check each row of
@@ -174,7 +178,7 @@ proved that the pattern which is fetched is the one asked for, or that all of it
 - That a replaced token stops working on every route, even during a request or a flood of them.
 - Races between edits, invitations, approvals, change requests, checks, handovers and publishing,
   and retries after a lost reply.
-- That a handover keeps the rest of the review, and that the former designer sees no more of the draft.
+- That a former designer sees no more of the draft.
 - That one member's long checks don't keep another's waiting, even on the same pattern.
 - The largest patterns and notes, on the built server. A pattern with 1.5 million vertices takes
   about a second to check.
