@@ -1,5 +1,50 @@
 # Reviews
 
+## 2027-01-07, of 1836245
+No new bug was found. This looked where the last review didn't, in the built server on Postgres 15,
+with four cores. The code hasn't changed since then, so its two bugs are still open. The first was
+seen again, in 4 of 12 checks at once, and the second wasn't tried again.
+
+### For the owner to decide
+None of these breaks a rule in SPEC.md, README.md or NOTES.md, but each could hurt a user.
+- **Replacing a stolen token doesn't undo a thief's handover.** With di's token, ed handed di's draft
+  to himself. After the replacement, di and the admin got 404 for it, and ed could read its
+  reviewers' notes. No route gives it back without acting as ed, and the log's line for a handover
+  names neither the draft nor who got it. An invitation that he gave himself lasted too.
+- **A designer can get round a request for changes.** Bo asked for changes, and cy approved. Ann
+  withdrew bo's invitation, invited him again and published, with no edit. Bo sees his request as
+  `dismissed`, and other members see no sign of it.
+- **A stale edit silently replaces a newer one.** A `PUT` can't say which version it's based on:
+  `version` gets 400, and `If-Match` is ignored. Ann saved 77 creases, and then a new title with her
+  older three creases, as a second window would. Both got 200, and the 77 can't be read again.
+- **A member can put a draft in someone else's name.** Ed made one, invited bo and handed it to di.
+  Bo's queue then had it with `designer` `"di"`, and nothing to show that ed wrote it.
+- **A sound pattern can fail on a sheet of 100 by 100,** the size in README.md's example. A fish base,
+  with its points rounded, failed Kawasaki's check at 180.56 degrees. It passed on sheets of 400,
+  1,000, 10,000 and 1,000,000. README.md advises a large sheet, but the refusal doesn't.
+
+### Seen, but not counted as bugs
+- Forty designers who each replaced a draft of 4,997 creases at once all succeeded, in 13 s. Of 120,
+  34 did, and the rest got 503 after about 30 s. Their retries each made just one version.
+- Bo was handed a draft between two pages of its change requests, and the second page repeated one
+  of his own from the first.
+
+### What else was tried
+- Two copies of the server on one database, with 60 teams taking drafts through review, a handover
+  and publishing. Then 12 teams, with the database's connections cut at random, even at commits, and
+  an outage of 8 s. Retries by key got through over 2,000 replies of 503, with nothing lost or doubled.
+- Upgrading from the builds of 21b025c and 518b23d, with their keys and cursors, and with the old
+  copy still running. A dump and restore, a new `ADMIN_TOKEN`, and README.md's example.
+- Replacing a token while 400 of the largest saves were using it, which took about 3 s.
+- An approval that was held up behind its reviewer's other writes while the draft was published,
+  with up to 400 reviewers. It always got 409.
+- Callers who hang up during a check, the 429 `busy` after 20 s, publishing again under the key of a
+  refused try, and one key sent to both copies at once.
+- A draft with 6,000 change requests and 3,000 handovers, and one with 2,000 reviewers. Forty readers
+  of the longest page of notes, and 5,000 creases in one line, from one point or at random.
+- Names and notes that look like SQL, JSON or null, odd JSON numbers, and `HEAD` on a hidden draft.
+  The log had none of the tokens, titles or notes that were searched for.
+
 ## 2027-01-06, of 624a24d
 Two bugs, both seen in the built server on Postgres 15, with four cores.
 
