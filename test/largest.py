@@ -12,6 +12,7 @@ ADMIN = "the admin's token for this script"
 MAX_CREASES = 5000
 SIDE = 1_000_000
 REQUEST = {"version": 1, "notes": [{"text": "Name the model"}]}
+NO_FAULTS = {"version": 1, "faults": []}
 
 
 def encode(body):
@@ -49,6 +50,11 @@ def line(fold, x1, y1, x2, y2):
 
 def design(creases, side=SIDE):
     return {"title": "鶴" * 200, "sheet": {"width": side, "height": side}, "creases": creases}
+
+
+WATERBOMB = design(
+    [line("valley", 0, 0, 100, 100), line("valley", 100, 0, 0, 100), line("mountain", 0, 50, 100, 50)], 100
+)
 
 
 def lattice(cells):
@@ -235,6 +241,27 @@ def test_checks_are_shared(ann, bo):
     assert ahead <= requests // 4, ahead
 
 
+def test_checks_in_company(ann, bo, cy):
+    """Twelve of the largest checks at once all succeed, as do two publications, and a small one doesn't wait."""
+    names = [f"checker{number:02}" for number in range(12)]
+    checkers = [member(name) for name in names]
+    largest = shared_draft(ann, lattice(1250), names)
+    anns, cys = shared_draft(ann, WATERBOMB, ["bo"]), shared_draft(cy, lattice(500), ["bo"])
+    for path in anns, cys:
+        must(204, bo, "POST", f"{path}/approvals", {"version": 1})
+    with ThreadPoolExecutor(len(checkers) + 1) as pool:
+        checks = [pool.submit(call, checker, "GET", f"{largest}/faults") for checker in checkers]
+        time.sleep(0.3)
+        publishing = pool.submit(call, cy, "POST", f"{cys}/publish")
+        must(200, ann, "POST", f"{anns}/publish")
+        ahead = sum(check.done() for check in checks)
+
+    replies = [check.result() for check in checks]
+    assert replies == [(200, NO_FAULTS)] * len(checkers), replies
+    assert publishing.result()[0] == 200, publishing.result()
+    assert ahead == 0, ahead
+
+
 def test_flood_of_fault_checks(ann, bo):
     """A reviewer's many checks keep nobody else waiting, and those that outlast their access are refused."""
     for name, refusal in [("withdrawn", 404), ("robbed", 401)]:
@@ -313,6 +340,7 @@ def main():
         test_handing_over_a_collection(ann, bo)
         test_longest_notes(ann, bo)
         test_reviewers_at_once(ann)
+        test_checks_in_company(ann, bo, cy)
         test_flood_of_fault_checks(ann, bo)
         test_checks_are_shared(ann, bo)
         test_publishing_a_collection(ann, bo)
