@@ -2,11 +2,13 @@
 """Runs the largest patterns and notes through the built server, and has real clients race on it."""
 import json
 import os
+import random
 import subprocess
 import time
 import urllib.error
 import urllib.request
 from concurrent.futures import ThreadPoolExecutor
+from contextlib import contextmanager
 
 ADMIN = "the admin's token for this script"
 MAX_CREASES = 5000
@@ -262,6 +264,42 @@ def test_checks_in_company(ann, bo, cy):
     assert ahead == 0, ahead
 
 
+def test_crowd(seed, size, cell_counts):
+    """Whoever else is checking what, each check gets the answer that it gets alone, or `busy` after 20 s.
+
+    Nothing is approved, so publishing changes nothing. Returns how many were told `busy`.
+    """
+    rng = random.Random(seed)
+    patterns = [lattice(cells) for cells in cell_counts]
+    patterns += [{**sound, "creases": sound["creases"] + [line("valley", 1, 2, 3, 7)]} for sound in patterns]
+    kinds = [(at, route) for at in range(len(patterns)) for route in [("GET", "faults"), ("POST", "publish")]]
+
+    def prepare(number):
+        at, (method, action) = kind = rng.choice(kinds)
+        designer = member(f"crowd{seed}-{number}")
+        return kind, (designer, method, f"{shared_draft(designer, patterns[at], [])}/{action}")
+
+    def send(check):
+        started = time.monotonic()
+        return call(*check), time.monotonic() - started
+
+    crowd = [prepare(number) for number in range(size)]
+    alone = {kind: call(*check) for kind, check in dict(crowd).items()}
+    assert {status for status, _ in alone.values()} <= {200, 409, 422}, alone
+    with ThreadPoolExecutor(size) as pool:
+        replies = list(pool.map(send, [check for _, check in crowd]))
+
+    turned_away = []
+    for (kind, check), (reply, seconds) in zip(crowd, replies):
+        if reply != alone[kind]:
+            assert reply[0] == 429 and reply[1]["code"] == "busy" and seconds >= 20, (kind, reply, seconds)
+            assert "try again" in reply[1]["error"] and "your drafts" not in reply[1]["error"], reply
+            turned_away.append((kind, check))
+    for kind, check in turned_away[:4]:
+        assert call(*check) == alone[kind], kind
+    return len(turned_away)
+
+
 def test_flood_of_fault_checks(ann, bo):
     """A reviewer's many checks keep nobody else waiting, and those that outlast their access are refused."""
     for name, refusal in [("withdrawn", 404), ("robbed", 401)]:
@@ -325,10 +363,19 @@ def wait_until_up(server):
     raise AssertionError("the server didn't start")
 
 
-def main():
+@contextmanager
+def running_server():
     server = subprocess.Popen([os.environ["PROGRAM"]], env={**os.environ, "ADMIN_TOKEN": ADMIN})
     try:
         wait_until_up(server)
+        yield
+    finally:
+        server.terminate()
+        server.wait()
+
+
+def main():
+    with running_server():
         ann, bo, cy = member("ann"), member("bo"), member("cy")
         with ThreadPoolExecutor(8) as pool:
             test_designers_at_once(pool)
@@ -340,14 +387,13 @@ def main():
         test_handing_over_a_collection(ann, bo)
         test_longest_notes(ann, bo)
         test_reviewers_at_once(ann)
+        test_crowd(seed=0, size=30, cell_counts=[2, 550, 700])
         test_checks_in_company(ann, bo, cy)
         test_flood_of_fault_checks(ann, bo)
         test_checks_are_shared(ann, bo)
         test_publishing_a_collection(ann, bo)
         test_replacing_a_busy_token()
-    finally:
-        server.terminate()
-        server.wait()
 
 
-main()
+if __name__ == "__main__":
+    main()
