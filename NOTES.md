@@ -32,6 +32,8 @@
 13. Once I've handed my draft over, nothing more that I sent as its designer is saved, even by a
     request that had already begun.
 14. A handover never changes a draft's title, sheet, creases or version.
+15. Other people's checks never change the answer to mine. At worst I'm told that the server is busy,
+    and can try again.
 
 ## Other rules
 - One approval is enough to publish when no request is open, even while other invited reviewers have
@@ -74,7 +76,5 @@
 - A draft returns to a reviewer's queue when it's edited, even if their request is still open.
 - Publishing reports folding faults, then open requests, then a missing approval. A vertex that
   fails both checks is reported for Maekawa's alone.
-- Each copy of the server runs one check at a time for each member, whether it's to publish or to
-  see the faults. A request that has waited 20 seconds for its turn gets 429 `busy`.
 - If a draft is edited while it's being checked, publishing gets 409 `not_current`. A request for
   its faults gets those of the version that was current when its turn came.

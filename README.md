@@ -84,6 +84,13 @@ Your own name gets 422 `own_pattern`, and one with no account gets 422 `no_such_
 - A write that the former designer had already begun gets 404, even if the draft has been handed back.
 - A retry with the same `idempotency-key` gets 204 and changes nothing. Keys last for a day.
 
+## When many checks run at once
+Publishing and `GET /patterns/:id/faults` both run the folding checks, and take turns to do so.
+Patterns of up to 500 creases, those of up to 2,000 and larger ones have separate queues, so a small
+one never waits for a large one. In each queue, a copy of the server runs eight checks at a time, and
+only one for each member. A check that has waited 20 seconds for its turn gets 429 `busy`, which
+changes nothing, so try again. Like any request, one can get 503 if the server runs out of connections.
+
 ## Coordinates and tolerance
 - A sheet is a rectangle from (0, 0) to (`width`, `height`), up to 1,000,000 each way. Coordinates
   are whole numbers. A pattern has up to 5,000 creases, which may cross but not overlap.
@@ -117,9 +124,9 @@ is the true angle is only tested, and so is writing a refusal as JSON.
 - A draft is published only if it passed the checks, it still has the version that was checked, and
   the database has reported an approval and no open request. That the checked creases are that
   version's rests on the database's rules below.
-- A draft that meets all of those is published, unless the database fails, or its designer handed it
-  over or had their token replaced meanwhile. It isn't proved that a check finishes, and on a busy
-  server a long one can fail with 500 (see REVIEWS.md).
+- A draft that meets all of those is published, unless the server is busy, the database fails, or its
+  designer handed it over or had their token replaced meanwhile. That a check finishes within the
+  server's limits is only tested.
 - If the database reports open requests, the refusal has every name that it gave.
 - Approving and asking for changes succeed only for the current version of a draft.
 - `GET /patterns/:id/faults` gives the version that it loaded, and what the same checks find in the
@@ -179,6 +186,9 @@ is the true angle is only tested, and so is writing a refusal as JSON.
 - Races between edits, invitations, approvals, change requests, checks, handovers and publishing,
   and retries after a lost reply.
 - That a former designer sees no more of the draft.
-- That one member's long checks don't keep another's waiting, even on the same pattern.
+- That each check in a crowd gets the answer that it gets alone, or `busy` after 20 seconds. Random
+  crowds are sent to the built server, and slow/crowds.py has those of up to 400 members.
+- That a small pattern doesn't wait for large ones, and that one member's long checks don't keep
+  another's waiting, even on the same pattern.
 - The largest patterns and notes, on the built server. A pattern with 1.5 million vertices takes
   about a second to check.

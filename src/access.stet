@@ -293,6 +293,8 @@ pub fn Viewer.admit_again(self, edit tx: Tx) -> Viewer {
 
 pub fn Viewer.creases(self) -> sql.Rows<Creases> { creases_of(@pattern).read_only() }
 
+pub fn Viewer.count_creases(self, edit tx: Tx) -> Size { count_creases_of(edit tx, @pattern) }
+
 pub data Review is Json, Row { reviewer: Text, has_approved: Bool }
 
 // The designer sees who is invited. Anyone else sees only their own invitation.
@@ -326,6 +328,10 @@ pub fn Viewer.requests(self) -> sql.Rows<RequestRow> {
 
 fn creases_of(pattern: Pattern) -> sql.Writable<Creases, sql.Everyone> {
   Creases.rows().restrict_to("pattern_id = {pattern.id}")
+}
+
+fn count_creases_of(edit tx: Tx, pattern: Pattern) -> Size {
+  row.required(tx.one<Size>("select count(*) from {creases_of(pattern).read_only()}"))
 }
 
 // ## Designers
@@ -420,6 +426,8 @@ pub fn OwnDraft.row(self) -> sql.Writable<Patterns, sql.Everyone> {
 }
 
 pub fn OwnDraft.creases(self) -> sql.Writable<Creases, sql.Everyone> { creases_of(@pattern) }
+
+pub fn OwnDraft.count_creases(self, edit tx: Tx) -> Size { count_creases_of(edit tx, @pattern) }
 
 pub fn OwnDraft.invitations(self) -> sql.Writable<Invitations, sql.Everyone> {
   Invitations.rows().restrict_to("pattern_id = {@pattern.id}")

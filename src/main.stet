@@ -14,6 +14,7 @@ import ./accounts
 import ./change_requests
 import ./crease_rows
 import ./database
+import ./folding
 import ./handovers
 import ./patterns
 import ./publishing
@@ -30,6 +31,9 @@ claim never uses access.OwnDraft.creases except [
   crease_rows.clear,
   crease_rows.load_draft,
 ]
+
+// A check that didn't wait for its turn could crowd out other people's.
+claim never uses folding.faults except [publishing.examine_in_turn]
 
 // Only `ask_for_changes` is proved to save a request's notes as they were written.
 claim never uses access.ReviewedDraft.open_request except [change_requests.ask_for_changes]

@@ -10,11 +10,16 @@ import ./access { Designer, Login, OwnDraft, Pattern, Viewer }
 import ./crease_rows { StoredPattern }
 import ./folding { Fault }
 import ./geometry { is_drawing }
+import ./turns
 import ./vertices { Place, Scale }
 
 pub fn add_routes(edit router: http.Router<Login>) {
-  router.change_after("POST /patterns/:id/publish", check_folding, publish)
-  router.read("GET /patterns/:id/faults", show_faults)
+  // Without a time limit of their own, only a few requests at once may compute for long, and the
+  // rest get 500. This one is far more than a check needs, even when every lane is full.
+  router.with(http.Options { time_limit: 5m }, group => {
+    group.change_after("POST /patterns/:id/publish", check_folding, publish)
+    group.read("GET /patterns/:id/faults", show_faults)
+  })
 }
 
 // What the folding checks found in one version of a pattern.
@@ -24,14 +29,17 @@ type Findings { checked: StoredPattern, faults: List<Fault> }
       and folding.is_true_report(@checked.pattern.sheet, @checked.creases, @faults)
   }
 
-// This leaves time for the check itself, in the 30 s that a request has.
-const max_wait = 20s
-
-// A member has one check running at a time, so that they can't fill the queue that all members
-// share.
-fn in_turn_of(member: Str, check: fn() -> Findings fails error.Error) -> Findings {
-  findings = slots.run_when_free("checks for {member}", () => 1, max_wait, check)
-  findings else fail error.new(429, "too many of your drafts are being checked", code: "busy")
+// `creases` is how many the pattern has now, and `load` runs once the member's turn has come.
+fn examine_in_turn(
+  request: http.Request,
+  member: Str,
+  creases: Size,
+  load: fn() -> StoredPattern fails error.Error,
+) -> Findings {
+  turns.run(member, creases, max_creases => {
+    stored = load()
+    if stored.creases.size <= max_creases { examine(request, stored) } else { none }
+  })
 }
 
 // A dense pattern takes seconds to check, so this runs outside any transaction, and lets other
@@ -39,8 +47,12 @@ fn in_turn_of(member: Str, check: fn() -> Findings fails error.Error) -> Finding
 fn examine(request: http.Request, take checked: StoredPattern) -> Findings {
   claim if succeeds { result.checked == old checked }
   claim if fails { http.Request.compute failed _ }
+  claim succeeds or fails error.Error { status: 429, .. }
 
-  faults = request.compute(() => folding.faults(checked.pattern.sheet, checked.creases))
+  faults = request.compute(() => folding.faults(checked.pattern.sheet, checked.creases)) catch _ {
+    fail turns.busy()
+  }
+
   Findings { checked, faults }
 }
 
@@ -56,8 +68,9 @@ fn show_faults(viewer: Viewer, request: http.Request) -> FaultReport {
     }
   }
 
-  findings = in_turn_of(viewer.name, () => {
-    examine(request, db.snapshot(tx => crease_rows.load_current(edit tx, viewer)))
+  creases = db.snapshot(tx => viewer.count_creases(edit tx))
+  findings = examine_in_turn(request, viewer.name, creases, () => {
+    db.snapshot(tx => crease_rows.load_current(edit tx, viewer))
   })
 
   // As with publishing, a caller who lost their access during the check gets no answer.
@@ -81,14 +94,15 @@ fn check_folding(designer: Designer, take _key: http.CallKey, request: http.Requ
   claim if succeeds { result.checked.pattern == designer.pattern }
   claim if fails {
     designer.pattern.status is :published
-      or slots.run_when_free<Findings> returned none
+      or slots.run_when_free<Findings?> returned none
       or db.snapshot failed _
       or http.Request.compute failed _
   }
 
   draft = designer.draft()
-  in_turn_of(draft.pattern.designer, () => {
-    examine(request, db.snapshot(tx => crease_rows.load_draft(edit tx, draft)))
+  creases = db.snapshot(tx => draft.count_creases(edit tx))
+  examine_in_turn(request, draft.pattern.designer, creases, () => {
+    db.snapshot(tx => crease_rows.load_draft(edit tx, draft))
   })
 }
 

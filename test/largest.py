@@ -21,11 +21,11 @@ def encode(body):
     return json.dumps(body, indent=2).encode()
 
 
-def call(token, method, path, body=None):
+def call(token, method, path, body=None, headers={}):
     request = urllib.request.Request(
         os.environ["URL"] + path,
         data=encode(body) if isinstance(body, dict) else body,
-        headers={"Authorization": f"Bearer {token}", "Content-Type": "application/json"},
+        headers={"Authorization": f"Bearer {token}", "Content-Type": "application/json", **headers},
         method=method,
     )
     try:
@@ -277,7 +277,8 @@ def test_crowd(seed, size, cell_counts):
     def prepare(number):
         at, (method, action) = kind = rng.choice(kinds)
         designer = member(f"crowd{seed}-{number}")
-        return kind, (designer, method, f"{shared_draft(designer, patterns[at], [])}/{action}")
+        headers = rng.choice([{}, {"Idempotency-Key": "k"}])
+        return kind, (designer, method, f"{shared_draft(designer, patterns[at], [])}/{action}", None, headers)
 
     def send(check):
         started = time.monotonic()
