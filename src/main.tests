@@ -821,6 +821,90 @@ test "the review queue is paged by id" {
   })
 }
 
+// ## Edits that name their version
+
+// `version` goes into the JSON as it is.
+fn based_on(version: Str, design: Str) -> Text { `{"version":` + version + "," + design[1..] }
+
+fn expect_conflict(refusal: Reply, code: Str) {
+  expect refusal.status() == 409 and refusal.text_at("code") == code
+}
+
+const pleats: List<Crease> = List.filled_by(77, at => line(:valley, 0, at + 1, 100, at + 1))
+
+test "a stale edit is refused, and keeps the newer one and its approvals" {
+  with_server(() => {
+    Studio { path, ann, bo, .. } = studio()
+    expect ann.put(path, based_on("1", design("Base", pleats))).int_at("version") == 2
+    _ = approve(bo, path, 2)
+    for version in [1, 0, 3, -1, Int.max_value()] {
+      expect_conflict(ann.put(path, based_on("{version}", design("Base"))), "not_current")
+    }
+
+    for malformed in [`"2"`, "2.5", "true", "[2]"] {
+      refusal = ann.put(path, based_on(malformed, design("Base")))
+      expect refusal.status() == 400 and refusal.text_at("field") == "version"
+    }
+
+    shown = ann.get(path)
+    expect shown.int_at("version") == 2 and shown.json_at("creases") == json.encode(pleats)
+    expect awaited(ann) == [("Base", ["cy"])]
+
+    expect ann.put(path, design("Base")).int_at("version") == 3
+    expect ann.put(path, based_on("null", design("Base"))).int_at("version") == 4
+  })
+}
+
+test "of two edits of one version at once, just one is saved, and its retry gets its first reply" {
+  with_server(() => {
+    Studio { path, ann, .. } = studio()
+    names = ["Crane", "Frog"]
+    windows = names.map(title => ann.with_header("idempotency-key", title))
+    edits = names.map(title => based_on("1", design(title)))
+    replies = simulate(only: [], () => tasks.map_index(2, i => windows[i].put(path, edits[i])))
+
+    won = if replies[0].status() == 200 { 0 } else { 1 }
+    expect_conflict(replies[1 - won], "not_current")
+    retry = windows[won].put(path, edits[won])
+    expect retry.status() == 200 and retry.body == replies[won].body
+    shown = ann.get(path)
+    expect shown.int_at("version") == 2 and shown.text_at("title") == names[won]
+  })
+}
+
+test "an edit is refused as malformed, then as stale, then as published, and last for a flaw" {
+  with_server(() => {
+    Studio { path, ann, bo, di, .. } = studio()
+    flawed = design("Base", [line(:valley, 0, 0, 500, 0)])
+    expect_conflict(ann.put(path, based_on("2", flawed)), "not_current")
+    refusal = ann.put(path, based_on("1", flawed))
+    expect refusal.status() == 400 and refusal.text_at("code") == "off_sheet"
+    expect di.put(path, based_on("2", flawed)).status() == 404
+
+    _ = (approve(bo, path), publish(ann, path))
+    expect_conflict(ann.put(path, based_on("2", flawed)), "not_current")
+    expect_conflict(ann.put(path, based_on("1", flawed)), "published")
+    expect ann.put(path, based_on(`"2"`, flawed)).status() == 400
+    expect bo.put(path, based_on("2", flawed)).status() == 403
+  })
+}
+
+test "a new draft can't name a version, and an edit's other fields are read as a new draft's are" {
+  with_server(() => {
+    Studio { path, ann, .. } = studio()
+    for version in ["1", "null"] {
+      expect ann.post("/patterns", based_on(version, design("Base"))).status() == 400
+    }
+
+    for (good, bad) in [("Base", " "), (":50", ":-1"), (`"title"`, `"verson":1,"title"`)] {
+      body = design("Base").replace(good, bad)
+      refusal = ann.put(path, body)
+      expect refusal.status() == 400
+      expect refusal.text_at("field") == ann.post("/patterns", body).text_at("field")
+    }
+  })
+}
+
 // ## Seeing the faults
 
 fn faults_of(client: TestClient, path: Str) -> Reply { client.get("{path}/faults") }
