@@ -872,6 +872,28 @@ test "of two edits of one version at once, just one is saved, and its retry gets
   })
 }
 
+// Each window adds its own crease to what it has read, and starts again if it's too late.
+test "however windows that name their version overlap, no crease that was saved is lost" {
+  set_time_limit(2m)
+  with_server(() => {
+    ann = member("ann")
+    path = add_draft(ann, "Pleats", [])
+    _ = simulate(only: [], () => tasks.map_index(3, window => {
+      loop {
+        shown = ann.get(path)
+        creases = json.decode<List<Crease>>(shown.json_at("creases")) + [pleats[window]]
+        reply = ann.put(path, based_on(shown.json_at("version"), design("Pleats", creases)))
+        if reply.status() == 200 { break }
+        expect_conflict(reply, "not_current")
+      }
+    }))
+
+    shown = ann.get(path)
+    saved = json.decode<List<Crease>>(shown.json_at("creases"))
+    expect saved.sorted_by(crease => crease.from.y) == pleats[..3] and shown.int_at("version") == 4
+  })
+}
+
 test "an edit is refused as malformed, then as stale, then as published, and last for a flaw" {
   with_server(() => {
     Studio { path, ann, bo, di, .. } = studio()
@@ -1292,8 +1314,9 @@ test "once a token's replacement has been answered, nothing more is saved with t
 
 type Person = ann | bo | cy
 
+// An edit may name the version that's `ahead` of the current one by so many.
 type Action =
-  | redraw(passes: Bool)
+  | redraw(passes: Bool, ahead: Int?)
   | ask(Person)
   | drop(Person)
   | agree(is_current: Bool)
@@ -1365,7 +1388,8 @@ fn Model.apply(edit self, who: Person, action: Action) -> Int {
   if @is_published { return 409 }
 
   match action {
-    :redraw(passes) => {
+    :redraw(passes, ahead) => {
+      if ahead is some(by) and by != 0 { return 409 }
       self = Model { ..self, version: @version + 1, passes, approved: [] }
       200
     }
@@ -1420,7 +1444,10 @@ fn Model.apply(edit self, who: Person, action: Action) -> Int {
 fn send(client: TestClient, model: Model, action: Action) -> Reply {
   Model { path, title, version, .. } = model
   match action {
-    :redraw(passes) => client.put(path, design(title, if passes { waterbomb } else { loose_end }))
+    :redraw(passes, ahead) => {
+      body = design(title, if passes { waterbomb } else { loose_end })
+      client.put(path, if ahead is some(by) { based_on("{version + by}", body) } else { body })
+    }
     :ask(other) => invite(client, path, other.name)
     :drop(other) => client.delete("{path}/invitations/{other.name}")
     :agree(is_current) => approve(client, path, if is_current { version } else { version - 1 })
@@ -1432,11 +1459,13 @@ fn send(client: TestClient, model: Model, action: Action) -> Reply {
   }
 }
 
+const edit_bases: List<Int?> = [none, none, 0, 0, -1, 1]
+
 // Most steps are by someone who may take them, so that a run gets as far as publishing.
 fn random_step(edit rng: random.Rng, designer: Person) -> (Person, Action) {
   reviewer = Person.all.filter(each => each != designer)[rng.below(2)]
   action: Action = match rng.below(14) {
-    0 | 1 => :redraw(rng.below(2) == 0)
+    0 | 1 => :redraw(rng.below(2) == 0, edit_bases[rng.below(edit_bases.size)])
     2 | 3 => :ask(Person.all[rng.below(3)])
     4 => :drop(reviewer)
     5..=7 => :agree(rng.below(4) > 0)
