@@ -34,6 +34,7 @@
 14. A handover never changes a draft's title, sheet, creases or version.
 15. Other people's checks never change the answer to mine. At worst I'm told that the server is busy,
     and can try again.
+16. An edit that names a version replaces only that version, even when two arrive at once.
 
 ## Other rules
 - One approval is enough to publish when no request is open, even while other invited reviewers have
@@ -61,6 +62,9 @@
 - The admin's own token is only ever `ADMIN_TOKEN`.
 - Every accepted `PUT` is an edit, even if it changes only the title, or nothing. Invitations outlast
   an edit, and inviting someone isn't one.
+- An edit's refusals come in the order 404, 403, 400 for a malformed body, `not_current`, `published`,
+  and last 400 for a flaw in the creases. A `version` that doesn't fit in 64 bits is malformed, as it
+  is in an approval.
 - Inviting or approving twice changes nothing. Inviting an unknown name gets 422, so a member can
   find out whether a name has an account.
 - A design is refused with 400 if a crease leaves the sheet, has no length, or overlaps another. A

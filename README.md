@@ -36,7 +36,7 @@ Each takes a bearer token, apart from `GET /healthz`.
 | `GET /patterns` | Anyone | Lists the patterns whose designer is the caller, or that they're invited to |
 | `GET /published` | Anyone | Lists the published patterns |
 | `GET /patterns/:id` | Whoever may see it | Shows it, with its `version` and `creases` |
-| `PUT /patterns/:id` | Designer | Replaces the design, raises the version and clears the approvals |
+| `PUT /patterns/:id` | Designer | Replaces the design of `version`, raises the version and clears the approvals |
 | `POST /patterns/:id/invitations` | Designer | Invites `{reviewer}`, by name |
 | `GET /patterns/:id/invitations` | Whoever may see it | Lists each `reviewer` and `has_approved`. Only the designer sees other people's |
 | `DELETE /patterns/:id/invitations/:reviewer` | Designer | Withdraws an invitation and its approval, and dismisses its open request |
@@ -60,6 +60,15 @@ a pattern that fails a folding check gets 422, with up to 100 vertices:
     {"error": "some vertices fail a folding check", "code": "folding_check_failed", "faults": [
       {"vertex": {"x": 20, "y": 10}, "check": "kawasaki", "degrees": 90},
       {"vertex": {"x": 70.5, "y": 50}, "check": "maekawa", "mountains": 4, "valleys": 0}]}
+
+## Editing a draft
+A `PUT` has the whole design, and the `version` that it's based on:
+
+    {"version": 1, "title": "Blank", "sheet": {"width": 100, "height": 100}, "creases": []}
+
+If that isn't the current version, it gets 409 `not_current` and changes nothing, so read the draft
+again. **Always send `version`.** Without it, or with null, an edit replaces whatever is there, even
+newer work from another window, and old versions aren't kept.
 
 ## Asking for changes
 A request has 1 to 20 notes. Each has a `text` of up to 1,000 characters, and may point at a `crease`
@@ -131,6 +140,11 @@ is the true angle is only tested, and so is writing a refusal as JSON.
 - Approving and asking for changes succeed only for the current version of a draft.
 - `GET /patterns/:id/faults` gives the version that it loaded, and what the same checks find in the
   creases that it loaded.
+
+**Proved: editing**
+- An edit that names any version but the one that the database gave is refused with 409, before it
+  takes any step that changes the draft or its approvals. That only one of two at once is saved
+  rests on the database's transactions, and is only tested.
 
 **Proved: notes**
 - The notes to be saved have the reviewer's words and positions, in order. Each `line` is the crease

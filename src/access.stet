@@ -398,13 +398,21 @@ fn has_handed_over(edit tx: Tx, login: Login, pattern: Pattern) -> Bool {
 // The right to change a pattern, which ends when it's published.
 pub check OwnDraft { pub readonly pattern: Pattern }
 
-// This isn't part of `admit`, which also runs for a retry of the request that published it.
-pub fn Designer.draft(self) -> OwnDraft {
-  claim succeeds == (@pattern.status is :draft)
+// This isn't part of `admit`, which also runs for a retry of the request that edited or published
+// it. The designer may say which version they looked at, since they may have edited it elsewhere.
+pub fn Designer.draft(self, version: Int? = none) -> OwnDraft {
+  claim succeeds == (@pattern.status is :draft and (version is none or version == @pattern.version))
   claim if succeeds { result.pattern == @pattern }
 
+  if version is some(named) { refuse_stale(@pattern, named) }
   refuse_published(@pattern)
   OwnDraft { pattern: @pattern }
+}
+
+fn refuse_stale(pattern: Pattern, version: Int) {
+  if version != pattern.version {
+    fail error.conflict("the current version is {pattern.version}", code: "not_current")
+  }
 }
 
 fn refuse_published(pattern: Pattern) {
@@ -547,10 +555,7 @@ pub fn Reviewer.draft(self, version: Int) -> ReviewedDraft {
   claim succeeds == (version == @pattern.version and @pattern.status is :draft)
   claim if succeeds { result.reviewer == @name and result.pattern == @pattern }
 
-  if version != @pattern.version {
-    fail error.conflict("the current version is {@pattern.version}", code: "not_current")
-  }
-
+  refuse_stale(@pattern, version)
   refuse_published(@pattern)
   ReviewedDraft { reviewer: @name, pattern: @pattern }
 }

@@ -1829,7 +1829,8 @@ test "no route shows a studio's drafts, not even the list of published patterns"
 // they still see it once their invitation to another has been withdrawn.
 fn set_up_handover(name: Str) -> Customer {
   (designer, heir) = (member(name), member("{name}-heir"))
-  (gift, _) = (add_draft(designer, "{name}'s gift"), add_draft(designer, "{name}'s crane"))
+  (gift, crane) = (add_draft(designer, "{name}'s gift"), add_draft(designer, "{name}'s crane"))
+  _ = designer.put(crane, design("{name}'s crane"))
   _ = hand_over(designer, gift, "{name}-heir")
   Customer { people: [designer, heir] }
 }

@@ -66,14 +66,28 @@ fn add_pattern(caller: Member, edit tx: Tx, design: Design) -> Created<Pattern> 
   Created(draft.pattern)
 }
 
+// `version` is the one that the edit is based on.
+data Edit is Json { design: format.Flat<Design>, version: Int? = none }
+
 // Replaces the whole design. That makes a new version, even if nothing differs.
-fn edit_pattern(designer: Designer, edit tx: Tx, design: Design) -> Pattern {
+fn edit_pattern(designer: Designer, edit tx: Tx, new: Edit) -> Pattern {
   claim if succeeds { OwnDraft.clear_approvals called }
-  claim before crease_rows.insert(_, _, creases) {
-    creases == design.creases and geometry.first_flaw(design.sheet, creases) is none
+
+  // An edit that names any other version is refused, and hasn't touched the draft or its approvals.
+  claim if new.version is some(named) and named != designer.pattern.version {
+    fails error.Error { status: 409, .. }
+      and OwnDraft.row never called
+      and OwnDraft.creases never called
+      and OwnDraft.clear_approvals never called
   }
 
-  draft = designer.draft()
+  claim before crease_rows.insert(_, _, creases) {
+    creases == new.design.value.creases
+      and geometry.first_flaw(new.design.value.sheet, creases) is none
+  }
+
+  design = new.design.value
+  draft = designer.draft(new.version)
   refuse_flaws(design)
   draft.clear_approvals(edit tx)
   edited = row.required(tx.execute_one<Pattern>("""

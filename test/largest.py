@@ -102,7 +102,7 @@ def test_largest_patterns(ann, bo):
     ]:
         started = time.monotonic()
         path = f"/patterns/{must(201, ann, 'POST', '/patterns', pattern)['id']}"
-        must(200, ann, "PUT", path, pattern)
+        must(200, ann, "PUT", path, {**pattern, "version": 1})
         must(204, ann, "POST", f"{path}/invitations", {"reviewer": "bo"})
         assert must(200, bo, "GET", path)["creases"] == pattern["creases"]
         last = len(pattern["creases"]) - 1
@@ -212,6 +212,18 @@ def test_edit_during_check(ann, bo, pool):
     must(204, bo, "POST", f"{path}/approvals", {"version": 2})
     assert publishing.result()[0] in (409, 422), publishing.result()
     assert must(200, ann, "GET", path)["status"] == "draft"
+
+
+def test_windows_at_once(ann, pool):
+    """Of eight edits of one version, just one is saved."""
+    path = shared_draft(ann, pleats(1), [])
+    for version in range(1, 11):
+        edits = [{**pleats(count), "version": version} for count in range(200, 208)]
+        replies = list(pool.map(lambda edit: call(ann, "PUT", path, edit), edits))
+        [saved] = [edit for edit, (status, _) in zip(edits, replies) if status == 200]
+        assert [reply.get("code") for _, reply in replies].count("not_current") == len(edits) - 1, replies
+        shown = must(200, ann, "GET", path)
+        assert (shown["version"], shown["creases"]) == (version + 1, saved["creases"])
 
 
 def test_designers_at_once(pool):
@@ -380,6 +392,7 @@ def main():
         ann, bo, cy = member("ann"), member("bo"), member("cy")
         with ThreadPoolExecutor(8) as pool:
             test_designers_at_once(pool)
+            test_windows_at_once(ann, pool)
             test_largest_patterns(ann, bo)
             test_edit_during_check(ann, bo, pool)
             test_asking_while_publishing(ann, bo, cy, pool)
