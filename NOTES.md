@@ -1,12 +1,7 @@
 # Notes
 
 ## Open questions about the spec
-- **What if a draft is handed to one of its own reviewers?** The ticket allows any other member, and
-  says that invitations, approvals and requests are kept. But by rule 2 nobody approves their own
-  pattern. So here the handover withdraws that one invitation, which removes their approval and
-  dismisses their open request. Everyone else's are kept. The other choice is to refuse it.
-- **Does rule 13 still apply once the draft has been handed back?** Here it does. A request that
-  began before I handed the draft over gets 404, even if the draft is mine again when it ends.
+None.
 
 ## Rules that must always hold
 1. Nobody sees my draft but me and the reviewers I've invited.
@@ -30,7 +25,8 @@
 12. My request is open until I ask again, I approve or my invitation is withdrawn, and then it never
     changes. An edit doesn't close it, and nor does a handover to someone else.
 13. Once I've handed my draft over, nothing more that I sent as its designer is saved, even by a
-    request that had already begun.
+    request that had already begun, and even if the draft is handed back. A request begins when the
+    server signs it in, after its headers have arrived and its turn on the connection has come.
 14. A handover never changes a draft's title, sheet, creases or version.
 15. Other people's checks never change the answer to mine. At worst I'm told that the server is busy,
     and can try again.

@@ -91,6 +91,10 @@ Your own name gets 422 `own_pattern`, and one with no account gets 422 `no_such_
 - Nobody reviews their own pattern. So if the new designer was a reviewer, their invitation is
   withdrawn, which removes their approval and dismisses their open request.
 - A write that the former designer had already begun gets 404, even if the draft has been handed back.
+- The server can't always know when a request was sent. So **a request begins when it's signed in,**
+  after its headers have arrived and its turn on the connection has come. One that stalls in its
+  headers, or behind another request, until the draft has been handed back counts as new, and may be
+  saved. If it's an edit that names its `version`, it still can't replace a newer one.
 - A retry with the same `idempotency-key` gets 204 and changes nothing. Keys last for a day.
 
 ## When many checks run at once
@@ -160,7 +164,7 @@ is the true angle is only tested, and so is writing a refusal as JSON.
 - A handover stops the writes that its designer had begun. What's proved is that each write locks
   the pattern, and is refused if the database then reports that they've handed it over since that
   request signed in. A request that was sent before the handover, but signs in after the draft is
-  handed back, isn't stopped (see REVIEWS.md).
+  handed back, counts as a new one.
 
 **Proved: who sees a draft**
 - A caller gets a pattern by its id only if it's published, its row names them as its designer, or

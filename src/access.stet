@@ -19,7 +19,8 @@ import ./visibility { Invitation, is_invited, may_see }
 // ## Signing in
 
 // An account's name never changes and is never reused. The admin's has no stored token.
-// `last_handover` is the number of their latest handover when the request began, or 0.
+// `last_handover` is the number of their latest handover when the request began, or 0. A request
+// begins when it's signed in, however long ago it was sent.
 pub type Login { name: Text, token_hash: List<u8>?, last_handover: Int }
 
 // In order, since the library knows a rank by its number.

@@ -1196,6 +1196,38 @@ test "a write that began before a handover is refused, even if the draft has bee
   })
 }
 
+// Ann sends an edit but for its last bytes, and the rest once Di has been handed the draft, has
+// saved version 2 and has handed it back. Returns the reply as it was sent.
+fn edit_across_a_handover(body: Str, stalls_in_headers: Bool) -> Text {
+  Studio { path, ann, di, .. } = studio()
+  head = "PUT {path} HTTP/1.1\r\nhost: 127.0.0.1\r\nauthorization: {ann.headers[0].1}\r\n"
+    + "content-type: application/json\r\ncontent-length: {body.size}\r\n"
+  request = "{head}\r\n{body}"
+  stall = if stalls_in_headers { head.size } else { request.size - 1 }
+  expect scenarios.write_bytes("ann", request[..stall], 1s).bytes().is_empty()
+
+  _ = (hand_over(ann, path, "di"), di.put(path, design("Di's")), hand_over(di, path, "ann"))
+  reply = scenarios.write_bytes("ann", request[stall..], 1s)
+  shown = ann.get(path)
+  expect shown.int_at("version") == 2 and shown.text_at("title") == "Di's"
+  reply.bytes().utf8_lossy()
+}
+
+test "an edit that stalled in its headers begins after the handover, and its version stops it" {
+  with_server(() => {
+    reply = edit_across_a_handover(based_on("1", design("Late", [])), stalls_in_headers: true)
+    expect reply.starts_with("HTTP/1.1 409") and reply.contains(`"code":"not_current"`)
+  })
+}
+
+test "an edit that stalled in its body began before the handover, whatever version it names" {
+  late = design("Late", [])
+  body = each(copy late, based_on("1", late), based_on("2", late))
+  with_server(() => {
+    expect edit_across_a_handover(body, stalls_in_headers: false).starts_with("HTTP/1.1 404")
+  })
+}
+
 test "a handover stops only the writes to that draft, and the admin's as it does anyone's" {
   with_server(() => {
     di = member("di")

@@ -3,6 +3,7 @@
 import json
 import os
 import random
+import socket
 import subprocess
 import time
 import urllib.error
@@ -172,6 +173,25 @@ def test_handing_over_the_largest(ann, bo, cy, pool):
     assert publishing.result()[0] == 404, publishing.result()
     assert must(200, ann, "GET", path) == before
     must(200, ann, "POST", f"{path}/publish")
+
+
+def test_edit_behind_a_slow_request(ann, cy):
+    """It begins only when its turn on the connection comes, after the handovers, so its version has to stop it."""
+    slow, path = shared_draft(ann, lattice(1250), []), shared_draft(ann, WATERBOMB, [])
+    headers = f"HTTP/1.1\r\nHost: 127.0.0.1\r\nAuthorization: Bearer {ann}\r\n"
+    late = json.dumps({**design([]), "version": 1})
+    with socket.create_connection(("127.0.0.1", int(os.environ["PORT"])), timeout=60) as connection:
+        connection.sendall(
+            f"GET {slow}/faults {headers}\r\nPUT {path} {headers}Content-Type: application/json\r\n"
+            f"Content-Length: {len(late)}\r\nConnection: close\r\n\r\n{late}".encode()
+        )
+        must(204, ann, "POST", f"{path}/handover", {"designer": "cy"})
+        must(200, cy, "PUT", path, pleats(1))
+        must(204, cy, "POST", f"{path}/handover", {"designer": "ann"})
+        reply = connection.makefile().read().split("HTTP/1.1 ")[2]
+
+    assert reply.startswith("409") and '"not_current"' in reply, reply
+    assert must(200, ann, "GET", path)["creases"] == pleats(1)["creases"]
 
 
 def test_inviting_while_handing_over(ann, cy):
@@ -397,6 +417,7 @@ def main():
             test_edit_during_check(ann, bo, pool)
             test_asking_while_publishing(ann, bo, cy, pool)
             test_handing_over_the_largest(ann, bo, cy, pool)
+        test_edit_behind_a_slow_request(ann, cy)
         test_inviting_while_handing_over(ann, cy)
         test_handing_over_a_collection(ann, bo)
         test_longest_notes(ann, bo)
