@@ -1124,6 +1124,46 @@ test "a former designer's retries save nothing, and show nothing that came after
   })
 }
 
+// The reviewer is told the same by the draft, and by its place at the top of their queue.
+fn expect_former_designers(reviewer: TestClient, path: Str, names: [Str]) {
+  expect reviewer.get(path).json_at("former_designers") == json.encode(names)
+  expect reviewer.get("/review-queue").json_at("items.0.former_designers") == json.encode(names)
+}
+
+test "a pattern names everyone who has handed it over, once each, in the order that they first did" {
+  with_server(() => {
+    Studio { path, ann, bo, di, .. } = studio()
+    (ed, other) = (member("ed"), add_draft(ann, "Other"))
+    _ = invite(ann, other, "bo")
+    expect_former_designers(bo, path, [])
+
+    _ = hand_over(ann, path, "ed")
+    expect_former_designers(bo, path, ["ann"])
+    expect ann.get(path).status() == 404
+
+    _ = (hand_over(ed, path, "di"), hand_over(di, path, "ann"))
+    expect_former_designers(bo, path, ["ann", "ed", "di"])
+    _ = hand_over(ann, path, "ed")
+    expect_former_designers(bo, path, ["ann", "ed", "di"])
+    expect bo.get(path).text_at("designer") == "ed"
+
+    _ = approve(bo, path)
+    published = publish(ed, path)
+    expect published.status() == 200
+    expect di.get(path).json_at("former_designers") == `["ann","ed","di"]`
+    expect_former_designers(bo, other, [])
+
+    for reply in [
+      published,
+      bo.get("/patterns"),
+      bo.get("/published"),
+      ann.get("/pending-reviews"),
+    ] {
+      expect not reply.contains("former_designers")
+    }
+  })
+}
+
 test "of two handovers at once, just one succeeds" {
   with_server(() => {
     Studio { path, ann, bo, .. } = studio()
@@ -1793,6 +1833,19 @@ test "a draft from before handovers can be handed over, with its review" {
     expect hand_over(admin(), "/patterns/1", "di").status() == 204
     expect admin().get("/patterns/1").status() == 404
     expect publish(di, "/patterns/1").status() == 200
+  })
+}
+
+test "handovers from before former designers were shown are named too" {
+  steps = database.Migrations.steps[..38]
+  inserts: List<Sql> = [
+    "insert into account (name) values ('ed'), ('di')",
+    "insert into pattern (designer, title, width, height) values ('di', 'Old', 100, 100)",
+    "insert into invitation values (1, 'admin')",
+    "insert into handover (pattern_id, former_designer) values (1, 'ed'), (1, 'di'), (1, 'ed')",
+  ]
+  test_db.run(main, steps, inserts: inserts, () => {
+    expect_former_designers(admin(), "/patterns/1", ["ed", "di"])
   })
 }
 
