@@ -1401,6 +1401,7 @@ data Model {
   path: Text,
   title: Text,
   designer: Person,
+  former_designers: List<Text> = [],
   version: Int = 1,
   passes: Bool = true,
   is_published: Bool = false,
@@ -1507,6 +1508,7 @@ fn Model.apply(edit self, who: Person, action: Action) -> Int {
     :give(other) if other == @designer => 422
     :give(other) => {
       _ = @apply(who, :drop(other))  // Nobody reviews their own pattern.
+      _ = @former_designers.push_unique(who.name)
       @designer = other
       204
     }
@@ -1556,6 +1558,7 @@ fn expect_pattern(client: TestClient, who: Person, model: Model) {
   if not model.shows_to(who) { return }
   expect shown.int_at("version") == model.version
   expect shown.text_at("designer") == model.designer.name and shown.text_at("title") == model.title
+  expect shown.json_at("former_designers") == json.encode(model.former_designers)
   expect shown.json_at("creases") == json.encode(model.creases())
   expect reviews(client, model.path) == model.reviews_shown_to(who)
   expect client.get("{model.path}/change-requests").json_at("items")
@@ -1567,7 +1570,13 @@ fn expect_lists(client: TestClient, who: Person, models: [Model]) {
     == models.filter(model => model.involves(who)).map(model => model.title)
   expect titles(client.get("/published"))
     == models.filter(model => model.is_published).map(model => model.title)
-  expect queue(client) == models.filter(model => model.is_queued_for(who)).map(model => model.title)
+
+  (page, queued) = (client.get("/review-queue"), models.filter(model => model.is_queued_for(who)))
+  expect titles(page) == queued.map(model => model.title)
+  for at, model in queued {
+    expect page.text_at("items.{at}.designer") == model.designer.name
+    expect page.json_at("items.{at}.former_designers") == json.encode(model.former_designers)
+  }
 }
 
 fn expect_pending(client: TestClient, who: Person, models: [Model]) {
