@@ -31,6 +31,7 @@ None.
 15. Other people's checks never change the answer to mine. At worst I'm told that the server is busy,
     and can try again.
 16. An edit that names a version replaces only that version, even when two arrive at once.
+17. Whoever sees a pattern can see who has handed it over, so nobody can pass their draft off as mine.
 
 ## Other rules
 - One approval is enough to publish when no request is open, even while other invited reviewers have

@@ -35,7 +35,7 @@ Each takes a bearer token, apart from `GET /healthz`.
 | `POST /patterns` | Anyone | Adds a draft, `{title, sheet, creases}`, whose designer is the caller |
 | `GET /patterns` | Anyone | Lists the patterns whose designer is the caller, or that they're invited to |
 | `GET /published` | Anyone | Lists the published patterns |
-| `GET /patterns/:id` | Whoever may see it | Shows it, with its `version` and `creases` |
+| `GET /patterns/:id` | Whoever may see it | Shows it, with its `version`, `former_designers` and `creases` |
 | `PUT /patterns/:id` | Designer | Replaces the design of `version`, raises the version and clears the approvals |
 | `POST /patterns/:id/invitations` | Designer | Invites `{reviewer}`, by name |
 | `GET /patterns/:id/invitations` | Whoever may see it | Lists each `reviewer` and `has_approved`. Only the designer sees other people's |
@@ -44,7 +44,7 @@ Each takes a bearer token, apart from `GET /healthz`.
 | `POST /patterns/:id/change-requests` | Invited reviewer | Asks for changes with `{version, notes}`, in place of their approval or open request |
 | `GET /patterns/:id/change-requests` | Whoever may see it | Lists each `{reviewer, version, state, notes}`, oldest first. Only the designer sees other people's |
 | `GET /pending-reviews` | Anyone | Lists the caller's own drafts, each with the reviewers it's `awaiting`, and in `changes_requested` those with a request open |
-| `GET /review-queue` | Anyone | Lists, as `{id, designer, title, version}`, the drafts that the caller is invited to, and on whose current version they have neither an approval nor an open request |
+| `GET /review-queue` | Anyone | Lists, as `{id, designer, title, version, former_designers}`, the drafts that the caller is invited to, and on whose current version they have neither an approval nor an open request |
 | `GET /patterns/:id/faults` | Whoever may see it | Shows `{version, faults}`, the faults that publishing that version would name |
 | `POST /patterns/:id/publish` | Designer | Publishes it, or says why not |
 | `POST /patterns/:id/handover` | Designer | Makes `{designer}`, any other member, the draft's designer |
@@ -88,6 +88,11 @@ A handover takes effect at once, and isn't an edit. The draft keeps its id, vers
 approvals and change requests, and the former designer is left like any member who isn't invited.
 Your own name gets 422 `own_pattern`, and one with no account gets 422 `no_such_account`.
 
+**A handover can't be taken back.** Only the new designer can hand the draft on. If a thief gives it
+away with your token, replacing the token doesn't bring it back.
+
+- `former_designers` has everyone who has handed the pattern over, once each, in the order that they
+  first did, even if it's theirs again. So the first of them made it. Being named gives no access.
 - Nobody reviews their own pattern. So if the new designer was a reviewer, their invitation is
   withdrawn, which removes their approval and dismisses their open request.
 - A write that the former designer had already begun gets 404, even if the draft has been handed back.
@@ -203,7 +208,7 @@ is the true angle is only tested, and so is writing a refusal as JSON.
 - That a replaced token stops working on every route, even during a request or a flood of them.
 - Races between edits, invitations, approvals, change requests, checks, handovers and publishing,
   and retries after a lost reply.
-- That a former designer sees no more of the draft.
+- That a former designer sees no more of the draft, and that `former_designers` names the right people.
 - That each check in a crowd gets the answer that it gets alone, or `busy` after 20 seconds. Random
   crowds are sent to the built server, and slow/crowds.py has those of up to 400 members.
 - That a small pattern doesn't wait for large ones, and that one member's long checks don't keep

@@ -159,6 +159,19 @@ fn find_invitations(edit tx: Tx, caller: Member, ids: [Int]) -> List<Invitation>
     """)
 }
 
+pub data Credited is Row { pattern: Pattern, former_designers: List<Text> }
+
+// Adds everyone who has handed each pattern over, once each, in the order that they first did.
+fn with_former_designers(patterns: sql.Rows<Patterns>) -> sql.Rows<Credited> {
+  """
+    select pattern.*, array(
+      select former_designer from {Handovers.rows()}
+      where pattern_id = pattern.id group by former_designer order by min(number)
+    ) as former_designers
+    from {patterns}
+    """
+}
+
 // ## Change requests
 
 pub type ChangeRequests {}
@@ -214,10 +227,10 @@ pub fn published_patterns(wanted: PageRequest) -> Page<Pattern> {
 }
 
 // The drafts that the caller is invited to, and whose current version they have yet to answer.
-pub fn review_queue(edit tx: Tx, caller: Member, wanted: PageRequest) -> Page<Pattern> {
+pub fn review_queue(edit tx: Tx, caller: Member, wanted: PageRequest) -> Page<Credited> {
   claim if succeeds {
     any find_invitations(_, _, _) returned invitations {
-      every pattern in result.items { may_see(caller.name, pattern, invitations) }
+      every item in result.items { may_see(caller.name, item.pattern, invitations) }
     }
   }
 
@@ -230,9 +243,10 @@ pub fn review_queue(edit tx: Tx, caller: Member, wanted: PageRequest) -> Page<Pa
         where pattern_id = pattern.id and reviewer = {caller.name}
           and state = 'open' and change_request.version = pattern.version)
     """)
-  page = tx.page<Pattern>(rows, "id", wanted)
-  invitations = find_invitations(edit tx, caller, page.items.map(pattern => pattern.id.value))
-  visibility.check_list(caller.name, page.items, invitations)
+  page = tx.page<Credited>(with_former_designers(rows.read_only()), "id", wanted)
+  drafts = page.items.map(item => item.pattern)
+  invitations = find_invitations(edit tx, caller, drafts.map(draft => draft.id.value))
+  visibility.check_list(caller.name, drafts, invitations)
   page
 }
 
@@ -295,6 +309,11 @@ pub fn Viewer.admit_again(self, edit tx: Tx) -> Viewer {
 pub fn Viewer.creases(self) -> sql.Rows<Creases> { creases_of(@pattern).read_only() }
 
 pub fn Viewer.count_creases(self, edit tx: Tx) -> Size { count_creases_of(edit tx, @pattern) }
+
+pub fn Viewer.former_designers(self, edit tx: Tx) -> List<Text> {
+  credited = with_former_designers(Patterns.rows().where("id = {@pattern.id}").read_only())
+  row.required(tx.one<Credited>("select * from {credited}")).former_designers
+}
 
 pub data Review is Json, Row { reviewer: Text, has_approved: Bool }
 

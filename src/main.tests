@@ -110,7 +110,8 @@ test "a draft reads back as it was sent, even after a restart" {
     expect added.status() == 201 and added.body == summary + "}"
     kill()
     start([])
-    expect ann.get("/patterns/1").body == summary + `,"creases":` + creases + "}"
+    expect ann.get("/patterns/1").body
+      == summary + `,"former_designers":[],"creases":` + creases + "}"
   })
 }
 
@@ -801,7 +802,7 @@ test "a draft is in a reviewer's queue until they answer its current version, or
     _ = ann.put(path, design("Base"))
     for reviewer in [bo, cy] {
       expect reviewer.get("/review-queue").json_at("items")
-        == `[{"id":1,"designer":"ann","title":"Base","version":2}]`
+        == `[{"id":1,"designer":"ann","title":"Base","version":2,"former_designers":[]}]`
     }
 
     _ = approve(bo, path, 2)
@@ -984,16 +985,22 @@ fn whole_view(client: TestClient, path: Str) -> List<Text> {
   ["", "/invitations", "/change-requests"].map(part => client.get("{path}{part}").body)
 }
 
+// A reply about a pattern that had never been handed over, as it should be once these people have.
+fn with_former(names: Str, reply: Str) -> Text {
+  reply.replace(`"former_designers":[]`, `"former_designers":` + names)
+}
+
 test "a draft that's handed over is the new designer's, and is hidden from the former one" {
   with_server(() => {
     Studio { path, ann, bo, cy, di } = studio()
     _ = (approve(bo, path), add_draft(bo, "Other"))
     before = ann.get(path).body
     expect hand_over(ann, path, "di").status() == 204
-    expect di.get(path).body == before.replace(`"designer":"ann"`, `"designer":"di"`)
+    expect di.get(path).body
+      == with_former(`["ann"]`, before).replace(`"designer":"ann"`, `"designer":"di"`)
     expect titles(di.get("/patterns")) == ["Base"] and awaited(di) == [("Base", ["cy"])]
     expect cy.get("/review-queue").json_at("items")
-      == `[{"id":1,"designer":"di","title":"Base","version":1}]`
+      == `[{"id":1,"designer":"di","title":"Base","version":1,"former_designers":["ann"]}]`
 
     expect titles(ann.get("/patterns")) == [] and awaited(ann) == []
     for refusal in [ann.get(path), ann.put(path, design("Mine")), publish(ann, path)] {
@@ -1094,14 +1101,14 @@ test "a reviewer who is handed the draft has their own request dismissed, and no
 test "a retry of a handover changes nothing, even once the draft has been handed back" {
   with_server(() => {
     Studio { path, ann, di, .. } = studio()
-    before = whole_view(ann, path)
+    handed_back = whole_view(ann, path).map(reply => with_former(`["ann","di"]`, reply))
     retrying = ann.with_header("idempotency-key", "k")
     for _ in 0..2 { expect hand_over(retrying, path, "di").status() == 204 }
     expect hand_over(ann, path, "di").status() == 404
 
     expect hand_over(di, path, "ann").status() == 204
     expect hand_over(retrying, path, "di").status() == 204
-    expect whole_view(ann, path) == before and di.get(path).status() == 404
+    expect whole_view(ann, path) == handed_back and di.get(path).status() == 404
   })
 }
 
@@ -1215,7 +1222,7 @@ test "a write that began before a handover is refused, even if the draft has bee
   with_server(() => {
     Studio { path, ann, bo, di, .. } = studio()
     _ = approve(bo, path)
-    before = whole_view(ann, path)
+    handed_back = whole_view(ann, path).map(reply => with_former(`["ann","di"]`, reply))
     for (method, target, body) in designer_writes(path) {
       statuses = tasks.map_index(2, i => {
         if i == 0 {
@@ -1229,7 +1236,7 @@ test "a write that began before a handover is refused, even if the draft has bee
       })
 
       if not is_handed_back { _ = hand_over(di, path, "ann") }
-      expect statuses == [404, 204] and whole_view(ann, path) == before
+      expect statuses == [404, 204] and whole_view(ann, path) == handed_back
     }
 
     expect publish(ann, path).status() == 200

@@ -36,11 +36,16 @@ fn list_published(_: Member, paging: Paging) -> Page<Pattern> {
   access.published_patterns(paging.page())
 }
 
-data Detail is Json { pattern: format.Flat<Pattern>, creases: List<Crease> }
+data Detail is Json {
+  pattern: format.Flat<Pattern>,
+  former_designers: List<Text>,
+  creases: List<Crease>,
+}
 
 fn show_pattern(viewer: Viewer, edit tx: Tx) -> Detail {
   Detail {
     pattern: format.Flat(viewer.pattern),
+    former_designers: viewer.former_designers(edit tx),
     creases: crease_rows.load(edit tx, viewer.creases()),
   }
 }

@@ -69,15 +69,22 @@ fn list_pending_reviews(caller: Member, paging: Paging) -> Page<PendingReviews> 
   access.pending_reviews(caller, paging.page())
 }
 
-data QueuedDraft is Json { id: Int, designer: Text, title: Text, version: Int }
+data QueuedDraft is Json {
+  id: Int,
+  designer: Text,
+  title: Text,
+  version: Int,
+  former_designers: List<Text>,
+}
 
 fn list_review_queue(caller: Member, edit tx: Tx, paging: Paging) -> Page<QueuedDraft> {
   page = access.review_queue(edit tx, caller, paging.page())
-  items = page.items.map(draft => QueuedDraft {
-    id: draft.id.value,
-    designer: draft.designer,
-    title: draft.title,
-    version: draft.version,
+  items = page.items.map(item => QueuedDraft {
+    id: item.pattern.id.value,
+    designer: item.pattern.designer,
+    title: item.pattern.title,
+    version: item.pattern.version,
+    former_designers: item.former_designers,
   })
 
   Page { items, next: page.next }

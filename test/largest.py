@@ -171,7 +171,7 @@ def test_handing_over_the_largest(ann, bo, cy, pool):
     must(204, cy, "POST", f"{path}/handover", {"designer": "ann"})
     print(f"{time.monotonic() - started:.2f} s to hand the largest draft over and back")
     assert publishing.result()[0] == 404, publishing.result()
-    assert must(200, ann, "GET", path) == before
+    assert must(200, ann, "GET", path) == {**before, "former_designers": ["ann", "cy"]}
     must(200, ann, "POST", f"{path}/publish")
 
 
