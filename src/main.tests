@@ -442,7 +442,14 @@ test "a retry of publishing succeeds, even if the first reply was lost" {
 
 const loose_end: List<Crease> = [line(:valley, 0, 0, 50, 50)]
 
+// Publishing sends more statements than its rivals do, so it only wins a race with a head start.
+fn dawdle(rival: TestClient, path: Str, reads: Size) {
+  for _ in 0..reads { _ = rival.get(path) }
+}
+
 test "when publishing races an edit and its approval, only a checked version is published" {
+  set_time_limit(2m)
+  head_start = each(0..4)
   with_server(() => {
     ann = member("ann")
     path = add_draft(ann)
@@ -450,6 +457,7 @@ test "when publishing races an edit and its approval, only a checked version is 
     _ = approve(bo, path)
     statuses = simulate(only: [], () => tasks.map_index(2, i => {
       if i == 0 { return publish(ann, path).status() }
+      dawdle(bo, path, head_start)
       edited = ann.put(path, design("Loose", loose_end))
       _ = approve(bo, path, 2)
       edited.status()
@@ -759,11 +767,15 @@ test "publishing reports faults, then open requests, then a missing approval" {
 }
 
 test "when publishing races a request for changes, just one succeeds" {
+  set_time_limit(2m)
+  head_start = each(0..4)
   with_server(() => {
     Studio { path, ann, bo, cy, .. } = studio()
     _ = approve(cy, path)
     statuses = simulate(only: [], () => tasks.map_index(2, i => {
-      if i == 0 { publish(ann, path).status() } else { ask(bo, path).status() }
+      if i == 0 { return publish(ann, path).status() }
+      dawdle(bo, path, head_start)
+      ask(bo, path).status()
     }))
 
     if ann.get(path).text_at("status") == "published" {
