@@ -5,40 +5,32 @@ import random
 import sql
 import tasks
 import server/access_test { Customer }
-import server/db { Db, Schema }
-import server/scenarios { Reply, TestClient, anonymous, as_user, kill, start, wait }
+import server/db { Schema }
+import server/scenarios { Reply, TestClient, anonymous, kill, start, wait }
 import server/test_db
 import server/two_worlds
 import ./change_requests { ChangeRequest }
-import ./drawings { line, square }
+import ./drawings { line }
 import ./geometry { Crease }
 import ./notes { Note }
+import ./scenes/helpers {
+  Studio, add_account, add_draft, admin, approve, ask, awaited, based_on, breaks, design,
+  expect_conflict, expect_former_designers, expect_objectors, faults_of, hand_over, invite, invited,
+  loose_end, member, note_on, pending, publish, queue, requests, reviews, states, studio, titles,
+  two_notes, two_notes_shown, waterbomb, with_a_published_pattern, with_token,
+}
 
 with scenarios
 
-const admin_token: Str = "the admin's token for tests"
+pub const admin_token: Str = "the admin's token for tests"
 
 // The test database accepts any client, so its password is empty.
 with Keys, KeyChecks =
   FakeKeys.with_keys([("DATABASE_URL", "".bytes), ("ADMIN_TOKEN", admin_token.bytes)])
 
-fn with_server(scene: fn()) { test_db.run(main, database.Migrations.steps, scene) }
+pub fn with_server(scene: fn()) { test_db.run(main, database.Migrations.steps, scene) }
 
 // ## Accounts
-
-fn with_token(name: Str, token: Str) -> TestClient {
-  as_user(name).with_header("authorization", "Bearer {token}")
-}
-
-fn admin() -> TestClient { with_token("admin", admin_token) }
-
-fn add_account(client: TestClient, name: Str) -> Reply {
-  client.post("/accounts", json.object().put("name", name).finish())
-}
-
-fn member(name: Str) -> TestClient {
-  with_token(name, add_account(admin(), name).text_at("token"))
-}
 
 test "only the admin adds accounts" {
   with_server(() => {
@@ -77,26 +69,6 @@ test "a new token ends the last one, and the admin's own can't be replaced" {
 }
 
 // ## Patterns
-
-// The waterbomb base: three creases that cross in the middle, where both checks pass.
-const waterbomb: List<Crease> = [
-  line(:valley, 0, 0, 100, 100),
-  line(:valley, 100, 0, 0, 100),
-  line(:mountain, 0, 50, 100, 50),
-]
-
-fn design(title: Str, creases: [Crease] = waterbomb) -> Text {
-  json.object().put("title", title).put("sheet", square(100)).put("creases", creases).finish()
-}
-
-// Returns the new draft's path.
-fn add_draft(designer: TestClient, title: Str = "Base", creases: [Crease] = waterbomb) -> Text {
-  "/patterns/{designer.post("/patterns", design(title, creases)).int_at("id")}"
-}
-
-fn titles(page: Reply) -> List<Text> {
-  List.filled_by(page.int_at("items.size"), i => page.text_at("items.{i}.title"))
-}
 
 test "a draft reads back as it was sent, even after a restart" {
   with_server(() => {
@@ -206,23 +178,6 @@ test "an edit that's refused changes nothing" {
 
 // ## Invitations
 
-fn invite(designer: TestClient, path: Str, reviewer: Str) -> Reply {
-  designer.post("{path}/invitations", json.object().put("reviewer", reviewer).finish())
-}
-
-// Adds an account, and invites it.
-fn invited(designer: TestClient, path: Str, name: Str) -> TestClient {
-  reviewer = member(name)
-  expect invite(designer, path, name).status() == 204
-  reviewer
-}
-
-// Each invited reviewer, and whether they've approved.
-fn reviews(client: TestClient, path: Str) -> List<(Text, Bool)> {
-  items = json.decode<List<access.Review>>(client.get("{path}/invitations").json_at("items"))
-  items.map(review => (review.reviewer, review.has_approved))
-}
-
 test "a reviewer sees just the draft that they're invited to, until that's withdrawn" {
   with_server(() => {
     ann = member("ann")
@@ -264,10 +219,6 @@ test "a designer can invite any other account, and inviting it again changes not
 }
 
 // ## Approvals
-
-fn approve(reviewer: TestClient, path: Str, version: Int = 1) -> Reply {
-  reviewer.post("{path}/approvals", json.object().put("version", version).finish())
-}
 
 test "only an invited reviewer approves, and only the current version" {
   with_server(() => {
@@ -334,15 +285,6 @@ test "an approval that races an edit never counts for the new version" {
 
 // ## Pending reviews
 
-fn pending(designer: TestClient) -> List<access.PendingReviews> {
-  json.decode<List<access.PendingReviews>>(designer.get("/pending-reviews").json_at("items"))
-}
-
-// The title of each draft, and whom it's waiting for.
-fn awaited(designer: TestClient) -> List<(Text, List<Text>)> {
-  pending(designer).map(draft => (draft.title, draft.awaiting))
-}
-
 test "a designer is told who has yet to approve the current version of each draft" {
   with_server(() => {
     ann = member("ann")
@@ -362,8 +304,6 @@ test "a designer is told who has yet to approve the current version of each draf
 }
 
 // ## Publishing
-
-fn publish(designer: TestClient, path: Str) -> Reply { designer.post("{path}/publish", "") }
 
 test "publishing takes an approval of the current version" {
   with_server(() => {
@@ -440,8 +380,6 @@ test "a retry of publishing succeeds, even if the first reply was lost" {
   })
 }
 
-const loose_end: List<Crease> = [line(:valley, 0, 0, 50, 50)]
-
 // Publishing sends more statements than its rivals do, so it only wins a race with a head start.
 fn dawdle(rival: TestClient, path: Str, reads: Size) {
   for _ in 0..reads { _ = rival.get(path) }
@@ -509,41 +447,9 @@ test "when publishing races an invitation and an approval, each is saved before 
 
 // ## Change requests
 
-data Studio { path: Text, ann: TestClient, bo: TestClient, cy: TestClient, di: TestClient }
-
-// Ann has one draft, and has invited Bo and Cy, but not Di.
-fn studio() -> Studio {
-  ann = member("ann")
-  path = add_draft(ann)
-  (bo, cy) = (invited(ann, path, "bo"), invited(ann, path, "cy"))
-  Studio { path, ann, bo, cy, di: member("di") }
-}
-
-const two_notes: Str = `[{"text":"Make this vertical","crease":2},{"text":"Name the model"}]`
-
-const two_notes_shown: Text = `[{"text":"Make this vertical","crease":2,`
-  + `"line":{"from":{"x":0,"y":50},"to":{"x":100,"y":50},"fold":"mountain"}},`
-  + `{"text":"Name the model"}]`
-
-fn ask(reviewer: TestClient, path: Str, version: Int = 1, notes: Str = two_notes) -> Reply {
-  reviewer.post("{path}/change-requests", `{"version":` + "{version}" + `,"notes":` + notes + "}")
-}
-
 // `text` goes into the JSON as it is, so it may have escapes.
 fn same_notes(count: Size, text: Str) -> Text {
   "[" + List.filled(count, `{"text":"` + text + `"}`).join(",") + "]"
-}
-
-fn note_on(crease: Int) -> Text { `[{"text":"Here","crease":` + "{crease}}]" }
-
-fn states(page: Reply) -> List<Text> {
-  items = json.decode<List<ChangeRequest>>(page.json_at("items"))
-  items.map(request => "{request.reviewer} {request.state.name}")
-}
-
-// The reviewer and the state of each request that the client is shown.
-fn requests(client: TestClient, path: Str) -> List<Text> {
-  states(client.get("{path}/change-requests"))
 }
 
 test "asking for changes removes only that reviewer's approval, and isn't an edit" {
@@ -725,11 +631,6 @@ test "requests that arrive together are all kept, and each reviewer has one open
 
 // ## Publishing with a request open
 
-fn expect_objectors(refusal: Reply, names: [Str]) {
-  expect refusal.status() == 409 and refusal.text_at("code") == "changes_requested"
-  expect refusal.json_at("reviewers") == json.encode(names)
-}
-
 test "another's approval doesn't let a draft be published until the request is resolved" {
   with_server(() => {
     Studio { path, ann, bo, cy, .. } = studio()
@@ -788,8 +689,6 @@ test "when publishing races a request for changes, just one succeeds" {
 
 // ## Whose turn it is
 
-fn queue(client: TestClient) -> List<Text> { titles(client.get("/review-queue")) }
-
 test "a designer is told who has a request open on each draft, and still awaits them" {
   with_server(() => {
     Studio { path, ann, bo, cy, .. } = studio()
@@ -835,13 +734,6 @@ test "the review queue is paged by id" {
 }
 
 // ## Edits that name their version
-
-// `version` goes into the JSON as it is.
-fn based_on(version: Str, design: Str) -> Text { `{"version":` + version + "," + design[1..] }
-
-fn expect_conflict(refusal: Reply, code: Str) {
-  expect refusal.status() == 409 and refusal.text_at("code") == code
-}
 
 const pleats: List<Crease> = List.filled_by(77, at => line(:valley, 0, at + 1, 100, at + 1))
 
@@ -942,8 +834,6 @@ test "a new draft can't name a version, and an edit's other fields are read as a
 
 // ## Seeing the faults
 
-fn faults_of(client: TestClient, path: Str) -> Reply { client.get("{path}/faults") }
-
 const all_valleys: List<Crease> = waterbomb.map(crease => Crease { ..crease, fold: :valley })
 const no_faults: Str = `{"version":1,"faults":[]}`
 
@@ -987,10 +877,6 @@ test "when a check races an edit, its faults are those of the version that it na
 }
 
 // ## Handing a draft over
-
-fn hand_over(designer: TestClient, path: Str, to: Str) -> Reply {
-  designer.post("{path}/handover", json.object().put("designer", to).finish())
-}
 
 // All that the client is shown of a pattern and its review.
 fn whole_view(client: TestClient, path: Str) -> List<Text> {
@@ -1141,12 +1027,6 @@ test "a former designer's retries save nothing, and show nothing that came after
     expect editing.put(path, design("Edited")).status() == 404
     expect whole_view(di, path) == before and titles(ann.get("/patterns")) == []
   })
-}
-
-// The reviewer is told the same by the draft, and by its place at the top of their queue.
-fn expect_former_designers(reviewer: TestClient, path: Str, names: [Str]) {
-  expect reviewer.get(path).json_at("former_designers") == json.encode(names)
-  expect reviewer.get("/review-queue").json_at("items.0.former_designers") == json.encode(names)
 }
 
 test "a pattern names everyone who has handed it over, once each, in the order that they first did" {
@@ -1635,18 +1515,6 @@ test "the server agrees with a plain model" {
 
 // ## The database's own rules
 
-// Sends a statement straight to the database, as a route with a bug might, and returns whether that
-// rule refused it.
-fn breaks(rule: Str, statement: sql.Statement) -> Bool {
-  with db.Pool = db.new_pool(), Db = test_db.of_scene() {
-    db.transaction(tx => tx.execute(statement)) catch e {
-      return e.operator_message().contains(rule)
-    }
-  }
-
-  false
-}
-
 test "the database refuses to change what has been approved, or to store a false approval" {
   with_server(() => {
     ann = member("ann")
@@ -1916,15 +1784,6 @@ test "each route keeps studios apart" {
     :untested("POST /patterns/:id/handover"),  // It has its own test, below.
     :untested("/accounts/*"),                  // Only the admin can call these.
   ])
-}
-
-fn with_a_published_pattern(scene: fn()) {
-  with_server(() => {
-    ann = member("ann")
-    path = add_draft(ann)
-    _ = (approve(invited(ann, path, "bo"), path), publish(ann, path))
-    scene()
-  })
 }
 
 // Here neither studio publishes, so anything of theirs in the public list would be a leak.
