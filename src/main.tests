@@ -14,10 +14,11 @@ import ./drawings { line }
 import ./geometry { Crease }
 import ./notes { Note }
 import ./scenes/helpers {
-  Studio, add_account, add_draft, admin, approve, ask, awaited, based_on, breaks, design,
+  Studio, add_account, add_draft, admin, approve, awaited, based_on, breaks, design,
   expect_conflict, expect_former_designers, expect_objectors, faults_of, hand_over, invite, invited,
-  loose_end, member, note_on, pending, publish, queue, requests, reviews, states, studio, titles,
-  two_notes, two_notes_shown, waterbomb, with_a_published_pattern, with_token,
+  loose_end, member, note_on, pending, publish, queue, request_changes, requests, reviews, states,
+  studio, titles, two_notes, two_notes_shown, waterbomb, with_a_published_pattern, with_token,
+  withdraw,
 }
 
 with scenarios
@@ -186,8 +187,8 @@ test "a reviewer sees just the draft that they're invited to, until that's withd
     expect bo.get(path).body == ann.get(path).body and titles(bo.get("/patterns")) == ["Crane"]
     expect bo.get(other).status() == 404
 
-    expect ann.delete("{other}/invitations/bo").status() == 404
-    expect ann.delete("{path}/invitations/bo").status() == 204
+    expect withdraw(ann, other, "bo").status() == 404
+    expect withdraw(ann, path, "bo").status() == 204
     expect bo.get(path).status() == 404 and titles(bo.get("/patterns")) == []
     expect cy.get(path).status() == 200
   })
@@ -200,7 +201,7 @@ test "a reviewer can't edit, invite, withdraw an invitation or see who else is i
     (bo, _) = (invited(ann, path, "bo"), invited(ann, path, "cy"))
     expect bo.put(path, design("Mine")).status() == 403
     expect invite(bo, path, "admin").status() == 403
-    expect bo.delete("{path}/invitations/cy").status() == 403
+    expect withdraw(bo, path, "cy").status() == 403
     expect reviews(bo, path) == [("bo", false)]
     expect reviews(ann, path) == [("bo", false), ("cy", false)]
   })
@@ -263,7 +264,7 @@ test "an approval ends with its invitation, and doesn't come back with a new one
     ann = member("ann")
     path = add_draft(ann)
     _ = approve(invited(ann, path, "bo"), path)
-    _ = ann.delete("{path}/invitations/bo")
+    _ = withdraw(ann, path, "bo")
     _ = invite(ann, path, "bo")
     expect reviews(ann, path) == [("bo", false)]
   })
@@ -360,7 +361,7 @@ test "every member sees a published pattern, and nobody can change it" {
     for refusal in [
       ann.put(path, design("Edited")),
       invite(ann, path, "di"),
-      ann.delete("{path}/invitations/bo"),
+      withdraw(ann, path, "bo"),
       approve(cy, path),
       publish(ann, path),
     ] {
@@ -416,11 +417,7 @@ test "when publishing races the withdrawal of its only approver, just one succee
     path = add_draft(ann)
     _ = approve(invited(ann, path, "bo"), path)
     statuses = simulate(only: [], () => tasks.map_index(2, i => {
-      if i == 0 {
-        publish(ann, path).status()
-      } else {
-        ann.delete("{path}/invitations/bo").status()
-      }
+      if i == 0 { publish(ann, path).status() } else { withdraw(ann, path, "bo").status() }
     }))
 
     expect statuses == [200, 409] or statuses == [409, 204]
@@ -456,7 +453,7 @@ test "asking for changes removes only that reviewer's approval, and isn't an edi
   with_server(() => {
     Studio { path, ann, bo, cy, .. } = studio()
     _ = (approve(bo, path), approve(cy, path))
-    expect ask(bo, path).status() == 204
+    expect request_changes(bo, path).status() == 204
     expect ann.get(path).int_at("version") == 1
     expect reviews(ann, path) == [("bo", false), ("cy", true)]
   })
@@ -465,7 +462,7 @@ test "asking for changes removes only that reviewer's approval, and isn't an edi
 test "a request stays open after an edit, and shows the crease as it was" {
   with_server(() => {
     Studio { path, ann, bo, .. } = studio()
-    _ = ask(bo, path)
+    _ = request_changes(bo, path)
     for creases in [waterbomb.reversed(), []] {
       expect ann.put(path, design("Edited", creases)).status() == 200
       for reader in [ann, bo] {
@@ -481,13 +478,13 @@ test "asking is refused wherever approving is, in the same words" {
   with_server(() => {
     Studio { path, ann, bo, cy, di } = studio()
     for (client, version, status) in [(ann, 1, 403), (di, 1, 404), (bo, 0, 409), (bo, 2, 409)] {
-      refusal = ask(client, path, version, note_on(crease))
+      refusal = request_changes(client, path, version, note_on(crease))
       expect refusal.status() == status and refusal.body == approve(client, path, version).body
     }
 
     _ = (approve(bo, path), publish(ann, path))
     for (client, version, status) in [(ann, 1, 403), (di, 1, 403), (cy, 1, 409), (cy, 2, 409)] {
-      refusal = ask(client, path, version, note_on(crease))
+      refusal = request_changes(client, path, version, note_on(crease))
       expect refusal.status() == status and refusal.body == approve(client, path, version).body
     }
 
@@ -512,7 +509,7 @@ test "bad notes are refused by their field, and change nothing" {
       (note_on(Int.max_value()), "notes[0].crease"),
       (two_notes.replace(`model"`, `model","crease":3`), "notes[1].crease"),
     ] {
-      refusal = ask(bo, path, 1, notes)
+      refusal = request_changes(bo, path, 1, notes)
       expect refusal.status() == 400 and refusal.text_at("field") == field
     }
 
@@ -524,7 +521,7 @@ test "the longest notes read back whole, in any script" {
   (escaped, letter) = each((`\u9db4`, "鶴"), (`\ud83e\udda2`, "🦢"), (`\"`, `"`))
   with_server(() => {
     Studio { path, ann, bo, .. } = studio()
-    expect ask(bo, path, 1, same_notes(20, escaped.repeat(1_000))).status() == 204
+    expect request_changes(bo, path, 1, same_notes(20, escaped.repeat(1_000))).status() == 204
     page = ann.get("{path}/change-requests")
     expect page.int_at("items.0.notes.size") == 20
     for at in 0..20 {
@@ -536,7 +533,7 @@ test "the longest notes read back whole, in any script" {
 test "requests are paged oldest first, and only the designer sees other people's" {
   with_server(() => {
     Studio { path, ann, bo, cy, di } = studio()
-    for reviewer in [bo, cy, bo, bo] { _ = ask(reviewer, path) }
+    for reviewer in [bo, cy, bo, bo] { _ = request_changes(reviewer, path) }
     list = "{path}/change-requests?limit=2"
     (anns, bos) = (ann.get(list), bo.get(list))
     expect states(anns) == ["bo replaced", "cy open"]
@@ -551,13 +548,13 @@ test "approving resolves only that reviewer's request, with or without an edit b
   version = each(1, 2)
   with_server(() => {
     Studio { path, ann, bo, cy, .. } = studio()
-    _ = (ask(bo, path), ask(cy, path))
+    _ = (request_changes(bo, path), request_changes(cy, path))
     if version == 2 { _ = ann.put(path, design("Edited")) }
     expect approve(bo, path, version - 1).status() == 409 and requests(bo, path) == ["bo open"]
     expect approve(bo, path, version).status() == 204
     expect requests(ann, path) == ["bo resolved", "cy open"]
 
-    _ = (ask(bo, path, version), ann.delete("{path}/invitations/bo"))
+    _ = (request_changes(bo, path, version), withdraw(ann, path, "bo"))
     expect requests(ann, path) == ["bo resolved", "cy open", "bo dismissed"]
   })
 }
@@ -565,10 +562,10 @@ test "approving resolves only that reviewer's request, with or without an edit b
 test "withdrawing an invitation dismisses its open request, and a new one doesn't reopen it" {
   with_server(() => {
     Studio { path, ann, bo, cy, .. } = studio()
-    for reviewer in [cy, bo, bo] { _ = ask(reviewer, path) }
+    for reviewer in [cy, bo, bo] { _ = request_changes(reviewer, path) }
     expect requests(ann, path) == ["cy open", "bo replaced", "bo open"]
 
-    for name in ["bo", "cy"] { _ = ann.delete("{path}/invitations/{name}") }
+    for name in ["bo", "cy"] { _ = withdraw(ann, path, name) }
     _ = invite(ann, path, "bo")
     expect requests(ann, path) == ["cy dismissed", "bo replaced", "bo dismissed"]
     expect requests(bo, path) == ["bo replaced", "bo dismissed"]
@@ -580,14 +577,14 @@ test "withdrawing an invitation dismisses its open request, and a new one doesn'
 test "a request stays private once its pattern is published" {
   with_server(() => {
     Studio { path, ann, bo, cy, di } = studio()
-    _ = ask(bo, path)
+    _ = request_changes(bo, path)
     expect requests(cy, path) == [] and di.get("{path}/change-requests").status() == 404
 
     _ = approve(bo, path)
     expect publish(ann, path).status() == 200
     for reader in [ann, bo] { expect requests(reader, path) == ["bo resolved"] }
     for reader in [cy, di, admin()] { expect requests(reader, path) == [] }
-    refusal = ask(cy, path)
+    refusal = request_changes(cy, path)
     expect refusal.status() == 409 and refusal.text_at("code") == "published"
   })
 }
@@ -596,10 +593,10 @@ test "a late retry of asking doesn't undo the approval that followed it" {
   with_server(() => {
     Studio { path, ann, bo, .. } = studio()
     retrying = bo.with_header("idempotency-key", "k")
-    _ = simulate(only: [:lost_reply], () => ask(retrying, path))
-    expect ask(retrying, path).status() == 204
+    _ = simulate(only: [:lost_reply], () => request_changes(retrying, path))
+    expect request_changes(retrying, path).status() == 204
     _ = approve(bo, path)
-    expect ask(retrying, path).status() == 204
+    expect request_changes(retrying, path).status() == 204
     expect requests(ann, path) == ["bo resolved"] and reviews(bo, path) == [("bo", true)]
   })
 }
@@ -608,7 +605,7 @@ test "a request that races the withdrawal of its invitation is never left open" 
   with_server(() => {
     Studio { path, ann, bo, .. } = studio()
     statuses = simulate(only: [], () => tasks.map_index(2, i => {
-      if i == 0 { ann.delete("{path}/invitations/bo").status() } else { ask(bo, path).status() }
+      if i == 0 { withdraw(ann, path, "bo").status() } else { request_changes(bo, path).status() }
     }))
 
     expect statuses == [204, 204] or statuses == [204, 404]
@@ -620,7 +617,7 @@ test "requests that arrive together are all kept, and each reviewer has one open
   with_server(() => {
     Studio { path, ann, bo, cy, .. } = studio()
     statuses = simulate(only: [], () => tasks.map_index(3, i => {
-      ask(if i == 0 { cy } else { bo }, path).status()
+      request_changes(if i == 0 { cy } else { bo }, path).status()
     }))
 
     expect statuses == [204, 204, 204]
@@ -634,7 +631,7 @@ test "requests that arrive together are all kept, and each reviewer has one open
 test "another's approval doesn't let a draft be published until the request is resolved" {
   with_server(() => {
     Studio { path, ann, bo, cy, .. } = studio()
-    _ = (approve(bo, path), approve(cy, path), ask(bo, path))
+    _ = (approve(bo, path), approve(cy, path), request_changes(bo, path))
     retrying = ann.with_header("idempotency-key", "k")  // A refusal isn't kept under its key.
     expect_objectors(publish(retrying, path), ["bo"])
 
@@ -646,7 +643,7 @@ test "another's approval doesn't let a draft be published until the request is r
 test "an edit doesn't get round an open request" {
   with_server(() => {
     Studio { path, ann, bo, cy, .. } = studio()
-    _ = (ask(bo, path), ann.put(path, design("Blank", [])))
+    _ = (request_changes(bo, path), ann.put(path, design("Blank", [])))
     expect approve(cy, path, 2).status() == 204
     expect_objectors(publish(ann, path), ["bo"])
   })
@@ -655,14 +652,14 @@ test "an edit doesn't get round an open request" {
 test "publishing reports faults, then open requests, then a missing approval" {
   with_server(() => {
     Studio { path, ann, bo, cy, .. } = studio()
-    for reviewer in [cy, bo, bo] { _ = ask(reviewer, path) }
+    for reviewer in [cy, bo, bo] { _ = request_changes(reviewer, path) }
     _ = ann.put(path, design("Loose", loose_end))
     expect publish(ann, path).text_at("code") == "folding_check_failed"
 
     _ = ann.put(path, design("Mended"))
     expect_objectors(publish(ann, path), ["bo", "cy"])
 
-    for name in ["bo", "cy"] { _ = ann.delete("{path}/invitations/{name}") }
+    for name in ["bo", "cy"] { _ = withdraw(ann, path, name) }
     expect publish(ann, path).text_at("code") == "not_approved"
   })
 }
@@ -676,7 +673,7 @@ test "when publishing races a request for changes, just one succeeds" {
     statuses = simulate(only: [], () => tasks.map_index(2, i => {
       if i == 0 { return publish(ann, path).status() }
       dawdle(bo, path, head_start)
-      ask(bo, path).status()
+      request_changes(bo, path).status()
     }))
 
     if ann.get(path).text_at("status") == "published" {
@@ -692,12 +689,12 @@ test "when publishing races a request for changes, just one succeeds" {
 test "a designer is told who has a request open on each draft, and still awaits them" {
   with_server(() => {
     Studio { path, ann, bo, cy, .. } = studio()
-    _ = (add_draft(ann, "Other"), approve(bo, path), approve(cy, path), ask(bo, path))
+    _ = (add_draft(ann, "Other"), approve(bo, path), approve(cy, path), request_changes(bo, path))
     expect ann.get("/pending-reviews").json_at("items")
       == `[{"id":1,"title":"Base","version":1,"awaiting":["bo"],"changes_requested":["bo"]},`
         + `{"id":2,"title":"Other","version":1,"awaiting":[],"changes_requested":[]}]`
 
-    _ = (ask(cy, path), ask(bo, path), ann.put(path, design("Edited")))
+    _ = (request_changes(cy, path), request_changes(bo, path), ann.put(path, design("Edited")))
     expect ann.get("/pending-reviews").json_at("items.0.changes_requested") == `["bo","cy"]`
   })
 }
@@ -707,7 +704,7 @@ test "a draft is in a reviewer's queue until they answer its current version, or
     Studio { path, ann, bo, cy, di } = studio()
     expect queue(bo) == ["Base"] and queue(cy) == ["Base"] and queue(ann) == [] and queue(di) == []
 
-    _ = (ask(bo, path), approve(cy, path))
+    _ = (request_changes(bo, path), approve(cy, path))
     expect queue(bo) == [] and queue(cy) == []
 
     _ = ann.put(path, design("Base"))
@@ -851,7 +848,7 @@ test "whoever may see a draft sees the faults that publishing would name, and ch
     for reader in [ann, bo] { expect faults_of(reader, path).body == all_valleys_faults }
     expect faults_of(di, path).status() == 404
 
-    expect ask(bo, path, 2).status() == 204
+    expect request_changes(bo, path, 2).status() == 204
     refusal = publish(ann, path)
     expect refusal.status() == 422 and refusal.text_at("code") == "folding_check_failed"
     expect refusal.json_at("faults") == faults_of(bo, path).json_at("faults")
@@ -913,7 +910,7 @@ test "a draft that's handed over is the new designer's, and is hidden from the f
 test "the new designer reads the requests from before a handover, and an open one still holds" {
   with_server(() => {
     Studio { path, ann, bo, cy, di } = studio()
-    _ = (ask(bo, path), approve(cy, path), hand_over(ann, path, "di"))
+    _ = (request_changes(bo, path), approve(cy, path), hand_over(ann, path, "di"))
     expect di.get("{path}/change-requests").json_at("items")
       == `[{"reviewer":"bo","version":1,"state":"open","notes":` + two_notes_shown + "}]"
     expect ann.get("{path}/change-requests").status() == 404
@@ -928,7 +925,7 @@ test "the new designer reads the requests from before a handover, and an open on
 test "a handover that's refused changes nothing" {
   with_server(() => {
     Studio { path, ann, bo, cy, .. } = studio()
-    _ = ask(cy, path)
+    _ = request_changes(cy, path)
     before = whole_view(ann, path)
     expect hand_over(bo, path, "di").status() == 403
     expect hand_over(member("ed"), path, "di").status() == 404
@@ -961,7 +958,7 @@ test "the new designer edits, withdraws invitations and invites, even the former
     expect di.put(path, design("Base")).int_at("version") == 2
     expect awaited(di) == [("Base", ["bo", "cy"])]
 
-    _ = (di.delete("{path}/invitations/cy"), invited(di, path, "ed"))
+    _ = (withdraw(di, path, "cy"), invited(di, path, "ed"))
     expect awaited(di) == [("Base", ["bo", "ed"])]
 
     expect invite(di, path, "di").text_at("code") == "own_pattern"
@@ -989,7 +986,7 @@ test "a reviewer who is handed the draft can't publish it on their own approval"
 test "a reviewer who is handed the draft has their own request dismissed, and nobody else's" {
   with_server(() => {
     Studio { path, ann, bo, cy, .. } = studio()
-    _ = (ask(bo, path), ask(cy, path))
+    _ = (request_changes(bo, path), request_changes(cy, path))
     expect hand_over(ann, path, "bo").status() == 204
     expect requests(bo, path) == ["bo dismissed", "cy open"]
     expect_objectors(publish(bo, path), ["cy"])
@@ -1197,7 +1194,7 @@ test "whatever races a handover, the new designer isn't left as a reviewer" {
       match rival {
         0 => invite(ann, path, "di").status()
         1 => approve(bo, path).status()
-        else => ask(bo, path).status()
+        else => request_changes(bo, path).status()
       }
     }))
 
@@ -1285,15 +1282,16 @@ test "once a token's replacement has been answered, nothing more is saved with t
 
 type Person = ann | bo | cy
 
-// An edit may name the version that's `ahead` of the current one by so many.
+// Each but `redraw`, which is an edit, has the name of the helper that sends it. An edit may name
+// the version that's `ahead` of the current one by so many.
 type Action =
   | redraw(passes: Bool, ahead: Int?)
-  | ask(Person)
-  | drop(Person)
-  | agree(is_current: Bool)
-  | object(is_current: Bool, crease: Int)
-  | release
-  | give(Person)
+  | invite(Person)
+  | withdraw(Person)
+  | approve(is_current: Bool)
+  | request_changes(is_current: Bool, crease: Int)
+  | publish
+  | hand_over(Person)
 
 // One pattern. An action changes only its own, so the server mustn't let it count for another.
 data Model {
@@ -1350,7 +1348,7 @@ fn Model.close_request(edit self, who: Person, state: access.RequestState) {
   }
 }
 
-fn Action.is_a_review(self) -> Bool { self is :agree(_) | :object(_, _) }
+fn Action.is_a_review(self) -> Bool { self is :approve(_) | :request_changes(_, _) }
 
 // Returns the status that the server should answer with.
 fn Model.apply(edit self, who: Person, action: Action) -> Int {
@@ -1365,25 +1363,25 @@ fn Model.apply(edit self, who: Person, action: Action) -> Int {
       self = Model { ..self, version: @version + 1, passes, approved: [] }
       200
     }
-    :ask(other) if other == @designer => 422
-    :ask(other) => {
+    :invite(other) if other == @designer => 422
+    :invite(other) => {
       _ = @invited.push_unique(other)
       204
     }
-    :drop(other) => {
+    :withdraw(other) => {
       if not @invited.has(other) { return 404 }
       @invited.retain(each => each != other)
       @approved.retain(each => each != other)
       @close_request(other, :dismissed)
       204
     }
-    :agree(is_current) => {
+    :approve(is_current) => {
       if not is_current { return 409 }
       @approved.push(who)
       @close_request(who, :resolved)
       204
     }
-    :object(is_current, crease) => {
+    :request_changes(is_current, crease) => {
       if not is_current { return 409 }
       if crease >= @creases().size { return 400 }
       @approved.retain(each => each != who)
@@ -1398,15 +1396,15 @@ fn Model.apply(edit self, who: Person, action: Action) -> Int {
 
       204
     }
-    :release => {
+    :publish => {
       if not @passes { return 422 }
       if not @objectors().is_empty() or @approved.is_empty() { return 409 }
       @is_published = true
       200
     }
-    :give(other) if other == @designer => 422
-    :give(other) => {
-      _ = @apply(who, :drop(other))  // Nobody reviews their own pattern.
+    :hand_over(other) if other == @designer => 422
+    :hand_over(other) => {
+      _ = @apply(who, :withdraw(other))  // Nobody reviews their own pattern.
       _ = @former_designers.push_unique(who.name)
       @designer = other
       204
@@ -1421,14 +1419,14 @@ fn send(client: TestClient, model: Model, action: Action) -> Reply {
       body = design(title, if passes { waterbomb } else { loose_end })
       client.put(path, if ahead is some(by) { based_on("{version + by}", body) } else { body })
     }
-    :ask(other) => invite(client, path, other.name)
-    :drop(other) => client.delete("{path}/invitations/{other.name}")
-    :agree(is_current) => approve(client, path, if is_current { version } else { version - 1 })
-    :object(is_current, crease) => {
-      ask(client, path, if is_current { version } else { version - 1 }, note_on(crease))
+    :invite(other) => invite(client, path, other.name)
+    :withdraw(other) => withdraw(client, path, other.name)
+    :approve(is_current) => approve(client, path, if is_current { version } else { version - 1 })
+    :request_changes(is_current, crease) => {
+      request_changes(client, path, if is_current { version } else { version - 1 }, note_on(crease))
     }
-    :release => publish(client, path)
-    :give(other) => hand_over(client, path, other.name)
+    :publish => publish(client, path)
+    :hand_over(other) => hand_over(client, path, other.name)
   }
 }
 
@@ -1439,12 +1437,12 @@ fn random_step(edit rng: random.Rng, designer: Person) -> (Person, Action) {
   reviewer = Person.all.filter(each => each != designer)[rng.below(2)]
   action: Action = match rng.below(14) {
     0 | 1 => :redraw(rng.below(2) == 0, edit_bases[rng.below(edit_bases.size)])
-    2 | 3 => :ask(Person.all[rng.below(3)])
-    4 => :drop(reviewer)
-    5..=7 => :agree(rng.below(4) > 0)
-    8..=10 => :object(rng.below(4) > 0, rng.below(2))
-    11 => :give(Person.all[rng.below(3)])
-    else => :release
+    2 | 3 => :invite(Person.all[rng.below(3)])
+    4 => :withdraw(reviewer)
+    5..=7 => :approve(rng.below(4) > 0)
+    8..=10 => :request_changes(rng.below(4) > 0, rng.below(2))
+    11 => :hand_over(Person.all[rng.below(3)])
+    else => :publish
   }
 
   if rng.below(5) == 0 { return (Person.all[rng.below(3)], action) }
@@ -1665,7 +1663,7 @@ test "the database refuses a handover that isn't recorded, and never forgets one
 test "the database refuses to reword, reopen or delete a request" {
   with_server(() => {
     Studio { path, bo, .. } = studio()
-    _ = (ask(bo, path), ask(bo, path))
+    _ = (request_changes(bo, path), request_changes(bo, path))
     rule = "requests_are_only_closed"
     expect breaks(rule, "update change_request set notes = '[]' where state = 'open'")
     expect breaks(rule, "update change_request set reviewer = 'cy' where state = 'open'")
@@ -1678,7 +1676,7 @@ test "the database refuses to reword, reopen or delete a request" {
 test "the database refuses an open request whose reviewer has approved, or isn't invited" {
   with_server(() => {
     Studio { path, bo, cy, .. } = studio()
-    _ = (ask(bo, path), approve(cy, path))
+    _ = (request_changes(bo, path), approve(cy, path))
     rule = "open_request_awaits_its_reviewer"
     expect breaks(rule, "insert into approval values (1, 'bo', 1)")
     expect breaks(rule, "delete from invitation where reviewer = 'bo'")
@@ -1690,7 +1688,7 @@ test "the database refuses an open request whose reviewer has approved, or isn't
 test "the database refuses to publish over an open request, or to change the requests afterward" {
   with_server(() => {
     Studio { path, ann, bo, cy, .. } = studio()
-    _ = (ask(bo, path), approve(cy, path))
+    _ = (request_changes(bo, path), approve(cy, path))
     expect breaks("published_has_no_open_request", "update pattern set status = 'published'")
 
     _ = (approve(bo, path), publish(ann, path))
@@ -1747,14 +1745,15 @@ test "handovers from before former designers were shown are named too" {
 
 // ## Every route
 
-fn set_up_studio(name: Str) -> Customer {
+// A designer, their reviewer, and another who is about to leave.
+fn set_up_team(name: Str) -> Customer {
   designer = member(name)
   (crane, _) = (add_draft(designer, "{name}'s crane"), add_draft(designer, "{name}'s frog"))
   _ = designer.put(crane, design("{name}'s crane"))
   reviewer = invited(designer, crane, "{name}-reviewer")
   leaver = invited(designer, crane, "{name}-leaver")
   for _ in 0..2 {
-    _ = ask(reviewer, crane, 2, two_notes.replace("the model", "{name}'s wing"))
+    _ = request_changes(reviewer, crane, 2, two_notes.replace("the model", "{name}'s wing"))
   }
 
   _ = approve(reviewer, crane, 2)
@@ -1774,10 +1773,10 @@ fn set_up_studio(name: Str) -> Customer {
   }
 }
 
-// This finds each route by itself, and fails if one studio can see or change another's drafts.
-test "each route keeps studios apart" {
+// This finds each route by itself, and fails if one team can see or change another's drafts.
+test "each route keeps teams apart" {
   set_time_limit(5m)
-  access_test.run(with_server, set_up_studio, [
+  access_test.run(with_server, set_up_team, [
     :shared_input("POST /patterns/:id/invitations", "reviewer"),  // Anyone may be invited.
     :shared_reply("GET /published"),                              // The next test searches it.
     :grants_access("POST /patterns/:id/publish"),
@@ -1786,10 +1785,10 @@ test "each route keeps studios apart" {
   ])
 }
 
-// Here neither studio publishes, so anything of theirs in the public list would be a leak.
-test "no route shows a studio's drafts, not even the list of published patterns" {
+// Here neither team publishes, so anything of theirs in the public list would be a leak.
+test "no route shows a team's drafts, not even the list of published patterns" {
   set_time_limit(5m)
-  access_test.run(with_a_published_pattern, set_up_studio, [
+  access_test.run(with_a_published_pattern, set_up_team, [
     :shared_input("POST /patterns/:id/invitations", "reviewer"),
     :untested("POST /patterns/:id/handover"),  // It has its own test, below.
     :untested("POST /patterns/:id/publish"),
@@ -1799,7 +1798,7 @@ test "no route shows a studio's drafts, not even the list of published patterns"
 
 // Nobody leaves here. The tests above would hand their leaver a draft, and take it for a leak that
 // they still see it once their invitation to another has been withdrawn.
-fn set_up_handover(name: Str) -> Customer {
+fn set_up_team_with_heir(name: Str) -> Customer {
   (designer, heir) = (member(name), member("{name}-heir"))
   (gift, crane) = (add_draft(designer, "{name}'s gift"), add_draft(designer, "{name}'s crane"))
   _ = designer.put(crane, design("{name}'s crane"))
@@ -1807,9 +1806,9 @@ fn set_up_handover(name: Str) -> Customer {
   Customer { people: [designer, heir] }
 }
 
-test "one studio can't hand over another's drafts" {
+test "one team can't hand over another's drafts" {
   set_time_limit(5m)
-  access_test.run(with_server, set_up_handover, [
+  access_test.run(with_server, set_up_team_with_heir, [
     :shared_input("POST /patterns/:id/handover", "designer"),  // Anyone may be handed a draft.
     :untested("/* except /patterns /patterns/:id /patterns/:id/handover"),
   ])
@@ -1833,8 +1832,8 @@ const short_pages: List<Text> = [
 
 fn try_each_write(client: TestClient, path: Str) {
   _ = (client.put(path, design("Mine")), publish(client, path), approve(client, path))
-  _ = (invite(client, path, "cy"), client.delete("{path}/invitations/cy"))
-  _ = (ask(client, path), hand_over(client, path, "cy"))
+  _ = (invite(client, path, "cy"), withdraw(client, path, "cy"))
+  _ = (request_changes(client, path), hand_over(client, path, "cy"))
 }
 
 test "no reply tells an outsider whether a draft exists" {
@@ -1857,7 +1856,7 @@ test "no reply tells an outsider, or a former reviewer or designer, of a draft's
     path = add_draft(founder, "Secret")
     expect hand_over(founder, path, "ann").status() == 204
     (di, leaver) = (member("di"), invited(ann, path, "ed"))
-    _ = (approve(leaver, path), ann.delete("{path}/invitations/ed"))
+    _ = (approve(leaver, path), withdraw(ann, path, "ed"))
     outsiders = set_up_neighbors(ann) + [leaver, founder]
     _ = worlds.secretly_either(
       owner: ann,
@@ -1878,9 +1877,9 @@ test "no reply tells a fellow reviewer or an outsider that someone has asked for
   set_time_limit(5m)
   two_worlds.run(with_server, worlds => {
     Studio { path, ann, bo, cy, di } = studio()
-    _ = ask(cy, path)
-    _ = worlds.secretly(owner: bo, outsiders: [cy, di], () => ask(bo, path))
-    for _ in 0..2 { _ = ask(cy, path) }
+    _ = request_changes(cy, path)
+    _ = worlds.secretly(owner: bo, outsiders: [cy, di], () => request_changes(bo, path))
+    for _ in 0..2 { _ = request_changes(cy, path) }
     expect states(cy.get("{path}/change-requests?limit=2")) == ["cy replaced", "cy replaced"]
     worlds.also_get(short_pages)
   })
@@ -1890,13 +1889,13 @@ test "no reply about a published pattern tells others that someone had asked for
   set_time_limit(5m)
   two_worlds.run(with_server, worlds => {
     Studio { path, ann, bo, cy, di } = studio()
-    _ = worlds.secretly(owner: bo, outsiders: [cy, di], () => ask(bo, path))
+    _ = worlds.secretly(owner: bo, outsiders: [cy, di], () => request_changes(bo, path))
     _ = approve(bo, path)
     expect publish(ann, path).status() == 200
 
     // Nor does it show in the cursor of another designer's list.
     own = add_draft(di)
-    _ = (invite(di, own, "cy"), ask(cy, own), ask(cy, own))
+    _ = (invite(di, own, "cy"), request_changes(cy, own), request_changes(cy, own))
     expect states(di.get("{own}/change-requests?limit=1")) == ["cy replaced"]
   })
 }

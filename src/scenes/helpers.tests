@@ -68,11 +68,20 @@ pub fn invited(designer: TestClient, path: Str, name: Str) -> TestClient {
   reviewer
 }
 
+pub fn withdraw(designer: TestClient, path: Str, reviewer: Str) -> Reply {
+  designer.delete("{path}/invitations/{reviewer}")
+}
+
 pub fn approve(reviewer: TestClient, path: Str, version: Int = 1) -> Reply {
   reviewer.post("{path}/approvals", json.object().put("version", version).finish())
 }
 
-pub fn ask(reviewer: TestClient, path: Str, version: Int = 1, notes: Str = two_notes) -> Reply {
+pub fn request_changes(
+  reviewer: TestClient,
+  path: Str,
+  version: Int = 1,
+  notes: Str = two_notes,
+) -> Reply {
   reviewer.post("{path}/change-requests", `{"version":` + "{version}" + `,"notes":` + notes + "}")
 }
 
