@@ -16,9 +16,9 @@ import ./notes { Note }
 import ./scenes/helpers {
   Studio, add_account, add_draft, admin, approve, awaited, based_on, breaks, design,
   expect_conflict, expect_former_designers, expect_objectors, faults_of, hand_over, invite, invited,
-  loose_end, member, note_on, pending, publish, queue, request_changes, requests, reviews, states,
-  studio, titles, two_notes, two_notes_shown, waterbomb, with_a_published_pattern, with_token,
-  withdraw,
+  loose_end, member, note_on, pending, publish, queue, race, race_many, request_changes, requests,
+  reviews, states, studio, titles, two_notes, two_notes_shown, waterbomb, with_a_published_pattern,
+  with_token, withdraw,
 }
 
 with scenarios
@@ -275,9 +275,8 @@ test "an approval that races an edit never counts for the new version" {
     ann = member("ann")
     path = add_draft(ann)
     bo = invited(ann, path, "bo")
-    statuses = simulate(only: [], () => tasks.map_index(2, i => {
-      if i == 0 { ann.put(path, design("Edited")).status() } else { approve(bo, path).status() }
-    }))
+    statuses =
+      race(() => ann.put(path, design("Edited")).status(), () => approve(bo, path).status())
 
     expect statuses == [200, 204] or statuses == [200, 409]
     expect reviews(ann, path) == [("bo", false)]
@@ -394,13 +393,15 @@ test "when publishing races an edit and its approval, only a checked version is 
     path = add_draft(ann)
     bo = invited(ann, path, "bo")
     _ = approve(bo, path)
-    statuses = simulate(only: [], () => tasks.map_index(2, i => {
-      if i == 0 { return publish(ann, path).status() }
-      dawdle(bo, path, head_start)
-      edited = ann.put(path, design("Loose", loose_end))
-      _ = approve(bo, path, 2)
-      edited.status()
-    }))
+    statuses = race(
+      () => publish(ann, path).status(),
+      () => {
+        dawdle(bo, path, head_start)
+        edited = ann.put(path, design("Loose", loose_end))
+        _ = approve(bo, path, 2)
+        edited.status()
+      },
+    )
 
     shown = ann.get(path)
     if shown.text_at("status") == "published" {
@@ -416,9 +417,7 @@ test "when publishing races the withdrawal of its only approver, just one succee
     ann = member("ann")
     path = add_draft(ann)
     _ = approve(invited(ann, path, "bo"), path)
-    statuses = simulate(only: [], () => tasks.map_index(2, i => {
-      if i == 0 { publish(ann, path).status() } else { withdraw(ann, path, "bo").status() }
-    }))
+    statuses = race(() => publish(ann, path).status(), () => withdraw(ann, path, "bo").status())
 
     expect statuses == [200, 409] or statuses == [409, 204]
   })
@@ -430,11 +429,11 @@ test "when publishing races an invitation and an approval, each is saved before 
     path = add_draft(ann)
     (bo, cy, _) = (invited(ann, path, "bo"), invited(ann, path, "cy"), member("di"))
     _ = approve(bo, path)
-    statuses = simulate(only: [], () => tasks.map_index(3, i => match i {
+    statuses = race_many(3, i => match i {
       0 => publish(ann, path).status()
       1 => approve(cy, path).status()
       else => invite(ann, path, "di").status()
-    }))
+    })
 
     expect statuses[0] == 200 and statuses[1] is 204 | 409 and statuses[2] is 204 | 409
     saved: List<(Text, Bool)> = [("bo", true), ("cy", statuses[1] == 204), ("di", false)]
@@ -604,9 +603,8 @@ test "a late retry of asking doesn't undo the approval that followed it" {
 test "a request that races the withdrawal of its invitation is never left open" {
   with_server(() => {
     Studio { path, ann, bo, .. } = studio()
-    statuses = simulate(only: [], () => tasks.map_index(2, i => {
-      if i == 0 { withdraw(ann, path, "bo").status() } else { request_changes(bo, path).status() }
-    }))
+    statuses =
+      race(() => withdraw(ann, path, "bo").status(), () => request_changes(bo, path).status())
 
     expect statuses == [204, 204] or statuses == [204, 404]
     expect requests(ann, path) == if statuses[1] == 204 { ["bo dismissed"] } else { [] }
@@ -616,9 +614,7 @@ test "a request that races the withdrawal of its invitation is never left open" 
 test "requests that arrive together are all kept, and each reviewer has one open" {
   with_server(() => {
     Studio { path, ann, bo, cy, .. } = studio()
-    statuses = simulate(only: [], () => tasks.map_index(3, i => {
-      request_changes(if i == 0 { cy } else { bo }, path).status()
-    }))
+    statuses = race_many(3, i => request_changes(if i == 0 { cy } else { bo }, path).status())
 
     expect statuses == [204, 204, 204]
     expect requests(ann, path).sorted() == ["bo open", "bo replaced", "cy open"]
@@ -670,11 +666,13 @@ test "when publishing races a request for changes, just one succeeds" {
   with_server(() => {
     Studio { path, ann, bo, cy, .. } = studio()
     _ = approve(cy, path)
-    statuses = simulate(only: [], () => tasks.map_index(2, i => {
-      if i == 0 { return publish(ann, path).status() }
-      dawdle(bo, path, head_start)
-      request_changes(bo, path).status()
-    }))
+    statuses = race(
+      () => publish(ann, path).status(),
+      () => {
+        dawdle(bo, path, head_start)
+        request_changes(bo, path).status()
+      },
+    )
 
     if ann.get(path).text_at("status") == "published" {
       expect statuses == [200, 409] and requests(ann, path) == []
@@ -763,7 +761,7 @@ test "of two edits of one version at once, just one is saved, and its retry gets
     names = ["Crane", "Frog"]
     windows = names.map(title => ann.with_header("idempotency-key", title))
     edits = names.map(title => based_on("1", design(title)))
-    replies = simulate(only: [], () => tasks.map_index(2, i => windows[i].put(path, edits[i])))
+    replies = race_many(2, i => windows[i].put(path, edits[i]))
 
     won = if replies[0].status() == 200 { 0 } else { 1 }
     expect_conflict(replies[1 - won], "not_current")
@@ -780,7 +778,7 @@ test "however windows that name their version overlap, no crease that was saved 
   with_server(() => {
     ann = member("ann")
     path = add_draft(ann, "Pleats", [])
-    _ = simulate(only: [], () => tasks.map_index(3, window => {
+    _ = race_many(3, window => {
       loop {
         shown = ann.get(path)
         creases = json.decode<List<Crease>>(shown.json_at("creases")) + [pleats[window]]
@@ -788,7 +786,7 @@ test "however windows that name their version overlap, no crease that was saved 
         if reply.status() == 200 { break }
         expect_conflict(reply, "not_current")
       }
-    }))
+    })
 
     shown = ann.get(path)
     saved = json.decode<List<Crease>>(shown.json_at("creases"))
@@ -865,9 +863,7 @@ test "every member sees that a published pattern has no faults" {
 test "when a check races an edit, its faults are those of the version that it names" {
   with_server(() => {
     Studio { path, ann, bo, .. } = studio()
-    replies = simulate(only: [], () => tasks.map_index(2, i => {
-      if i == 0 { faults_of(bo, path) } else { ann.put(path, design("Base", all_valleys)) }
-    }))
+    replies = race(() => faults_of(bo, path), () => ann.put(path, design("Base", all_valleys)))
 
     expect replies[0].body == no_faults or replies[0].body == all_valleys_faults
   })
@@ -1065,8 +1061,7 @@ test "of two handovers at once, just one succeeds" {
     Studio { path, ann, bo, .. } = studio()
     _ = member("ed")
     names = ["di", "ed"]
-    statuses =
-      simulate(only: [], () => tasks.map_index(2, i => { hand_over(ann, path, names[i]).status() }))
+    statuses = race_many(2, i => hand_over(ann, path, names[i]).status())
 
     expect statuses == [204, 404] or statuses == [404, 204]
     expect bo.get(path).text_at("designer") == if statuses[0] == 204 { "di" } else { "ed" }
@@ -1092,17 +1087,17 @@ test "once a handover has been answered, nothing more is saved by the former des
     Studio { path, ann, bo, di, .. } = studio()
     _ = approve(bo, path)
     (method, target, body) = designer_writes(path)[each(0..4)]
-    _ = simulate(only: [], () => tasks.map_index(2, i => {
-      if i == 0 {
+    _ = race(
+      () => {
         expect ann.call(method, target, body).status() is 200 | 204 | 404
-        return
-      }
-
-      expect hand_over(ann, path, "di").status() is 204 | 409
-      at_first = whole_view(di, path)
-      wait(1m)
-      expect whole_view(di, path) == at_first
-    }))
+      },
+      () => {
+        expect hand_over(ann, path, "di").status() is 204 | 409
+        at_first = whole_view(di, path)
+        wait(1m)
+        expect whole_view(di, path) == at_first
+      },
+    )
   })
 }
 
@@ -1189,14 +1184,14 @@ test "whatever races a handover, the new designer isn't left as a reviewer" {
   with_server(() => {
     Studio { path, ann, bo, di, .. } = studio()
     (name, heir) = if rival == 0 { ("di", di) } else { ("bo", bo) }
-    statuses = simulate(only: [], () => tasks.map_index(2, i => {
-      if i == 0 { return hand_over(ann, path, name).status() }
-      match rival {
+    statuses = race(
+      () => hand_over(ann, path, name).status(),
+      () => match rival {
         0 => invite(ann, path, "di").status()
         1 => approve(bo, path).status()
         else => request_changes(bo, path).status()
-      }
-    }))
+      },
+    )
 
     expect statuses == [204, 204] or statuses == [204, if rival == 0 { 404 } else { 403 }]
     expect reviews(heir, path).all(review => review.0 != name)
@@ -1264,17 +1259,17 @@ test "once a token's replacement has been answered, nothing more is saved with t
       ("POST", "{path}/publish", ""),
     )
 
-    _ = simulate(only: [], () => tasks.map_index(2, i => {
-      if i == 0 {
+    _ = race(
+      () => {
         expect stolen.call(method, target, body).status() is 200 | 201 | 204 | 401
-        return
-      }
-
-      ann = with_token("ann", admin().post("/accounts/ann/token", "").text_at("token"))
-      at_first = (ann.get("/patterns").body, reviews(ann, path))
-      wait(1m)
-      expect (ann.get("/patterns").body, reviews(ann, path)) == at_first
-    }))
+      },
+      () => {
+        ann = with_token("ann", admin().post("/accounts/ann/token", "").text_at("token"))
+        at_first = (ann.get("/patterns").body, reviews(ann, path))
+        wait(1m)
+        expect (ann.get("/patterns").body, reviews(ann, path)) == at_first
+      },
+    )
   })
 }
 

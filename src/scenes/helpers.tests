@@ -1,6 +1,7 @@
 // What the scenes in this folder share. A helper that only one file needs is in that file.
 import json
 import sql
+import tasks
 import server/db { Db }
 import server/scenarios { Reply, TestClient, as_user }
 import server/test_db
@@ -160,6 +161,18 @@ pub fn with_a_published_pattern(scene: fn()) {
     _ = (approve(invited(ann, path, "bo"), path), publish(ann, path))
     scene()
   })
+}
+
+// ## Races
+
+// Has that many callers act at once, and returns their results in order. The test is run many
+// times, with their steps in a different order each time.
+pub fn race_many<T: Owned>(callers: Size, act: concurrent fn(Int) -> T) -> List<T> {
+  simulate(only: [], () => tasks.map_index(callers, act))
+}
+
+pub fn race<T: Owned>(first: concurrent fn() -> T, second: concurrent fn() -> T) -> List<T> {
+  race_many(2, i => if i == 0 { first() } else { second() })
 }
 
 // ## The database's own rules
