@@ -44,9 +44,7 @@ test "only the admin adds accounts" {
 test "a name belongs to one account, and has one spelling" {
   with_server(() => {
     _ = member("ann")
-    for name in ["ann", "admin"] {
-      expect add_account(admin(), name).text_at("code") == "name_taken"
-    }
+    for name in ["ann", "admin"] { expect_conflict(add_account(admin(), name), "name_taken") }
 
     for name in ["", "Ann", "ann ", "änn", "a/b"] {
       expect add_account(admin(), name).status() == 400
@@ -181,10 +179,9 @@ test "an edit that's refused changes nothing" {
 
 test "a reviewer sees just the draft that they're invited to, until that's withdrawn" {
   with_server(() => {
-    ann = member("ann")
-    (path, other) = (add_draft(ann, "Crane"), add_draft(ann, "Secret"))
-    (bo, cy) = (invited(ann, path, "bo"), invited(ann, path, "cy"))
-    expect bo.get(path).body == ann.get(path).body and titles(bo.get("/patterns")) == ["Crane"]
+    Studio { path, ann, bo, cy, .. } = studio()
+    other = add_draft(ann, "Secret")
+    expect bo.get(path).body == ann.get(path).body and titles(bo.get("/patterns")) == ["Base"]
     expect bo.get(other).status() == 404
 
     expect withdraw(ann, other, "bo").status() == 404
@@ -196,9 +193,7 @@ test "a reviewer sees just the draft that they're invited to, until that's withd
 
 test "a reviewer can't edit, invite, withdraw an invitation or see who else is invited" {
   with_server(() => {
-    ann = member("ann")
-    path = add_draft(ann)
-    (bo, _) = (invited(ann, path, "bo"), invited(ann, path, "cy"))
+    Studio { path, ann, bo, .. } = studio()
     expect bo.put(path, design("Mine")).status() == 403
     expect invite(bo, path, "admin").status() == 403
     expect withdraw(bo, path, "cy").status() == 403
@@ -229,9 +224,7 @@ test "only an invited reviewer approves, and only the current version" {
     expect approve(ann, path).status() == 403 and approve(member("cy"), path).status() == 404
 
     _ = ann.put(path, design("Changed while Bo was reading"))
-    for version in [1, 3] {
-      expect approve(bo, path, version).text_at("code") == "not_current"
-    }
+    for version in [1, 3] { expect_conflict(approve(bo, path, version), "not_current") }
 
     expect reviews(ann, path) == [("bo", false)]
 
@@ -242,9 +235,8 @@ test "only an invited reviewer approves, and only the current version" {
 
 test "any edit clears all of that draft's approvals, and no others" {
   with_server(() => {
-    ann = member("ann")
-    (path, other) = (add_draft(ann), add_draft(ann))
-    (bo, cy) = (invited(ann, path, "bo"), invited(ann, path, "cy"))
+    Studio { path, ann, bo, cy, .. } = studio()
+    other = add_draft(ann)
     _ = invite(ann, other, "bo")
     _ = approve(bo, other)
     for at, edited in [design("Base"), design("Renamed"), design("Renamed", [])] {
@@ -307,14 +299,13 @@ test "a designer is told who has yet to approve the current version of each draf
 
 test "publishing takes an approval of the current version" {
   with_server(() => {
-    ann = member("ann")
-    (path, other) = (add_draft(ann), add_draft(ann, "Other"))
-    (bo, _) = (invited(ann, path, "bo"), invited(ann, path, "cy"))
-    _ = approve(invited(ann, other, "di"), other)
-    expect publish(ann, path).text_at("code") == "not_approved"
+    Studio { path, ann, bo, di, .. } = studio()
+    other = add_draft(ann, "Other")
+    _ = (invite(ann, other, "di"), approve(di, other))
+    expect_conflict(publish(ann, path), "not_approved")
 
     _ = (approve(bo, path), ann.put(path, design("Edited")))
-    expect publish(ann, path).text_at("code") == "not_approved"
+    expect_conflict(publish(ann, path), "not_approved")
 
     _ = approve(bo, path, 2)
     expect publish(bo, path).status() == 403 and publish(member("ed"), path).status() == 404
@@ -347,10 +338,8 @@ test "a refusal names each vertex and the check that it failed, whether or not i
 
 test "every member sees a published pattern, and nobody can change it" {
   with_server(() => {
-    ann = member("ann")
-    (path, _) = (add_draft(ann), add_draft(ann, "Secret"))
-    (bo, cy, di) = (invited(ann, path, "bo"), invited(ann, path, "cy"), member("di"))
-    _ = (approve(bo, path), publish(ann, path))
+    Studio { path, ann, bo, cy, di } = studio()
+    _ = (add_draft(ann, "Secret"), approve(bo, path), publish(ann, path))
     expect di.get(path).json_at("creases") == json.encode(waterbomb)
     expect titles(di.get("/published")) == ["Base"] and titles(di.get("/patterns")) == []
     expect reviews(di, path) == []
@@ -364,7 +353,7 @@ test "every member sees a published pattern, and nobody can change it" {
       approve(cy, path),
       publish(ann, path),
     ] {
-      expect refusal.status() == 409 and refusal.text_at("code") == "published"
+      expect_conflict(refusal, "published")
     }
   })
 }
@@ -425,9 +414,7 @@ test "when publishing races the withdrawal of its only approver, just one succee
 
 test "when publishing races an invitation and an approval, each is saved before it or refused" {
   with_server(() => {
-    ann = member("ann")
-    path = add_draft(ann)
-    (bo, cy, _) = (invited(ann, path, "bo"), invited(ann, path, "cy"), member("di"))
+    Studio { path, ann, bo, cy, .. } = studio()
     _ = approve(bo, path)
     statuses = race_many(3, i => match i {
       0 => publish(ann, path).status()
@@ -569,7 +556,7 @@ test "withdrawing an invitation dismisses its open request, and a new one doesn'
     expect requests(ann, path) == ["cy dismissed", "bo replaced", "bo dismissed"]
     expect requests(bo, path) == ["bo replaced", "bo dismissed"]
     expect cy.get("{path}/change-requests").status() == 404
-    expect publish(ann, path).text_at("code") == "not_approved"
+    expect_conflict(publish(ann, path), "not_approved")
   })
 }
 
@@ -583,8 +570,7 @@ test "a request stays private once its pattern is published" {
     expect publish(ann, path).status() == 200
     for reader in [ann, bo] { expect requests(reader, path) == ["bo resolved"] }
     for reader in [cy, di, admin()] { expect requests(reader, path) == [] }
-    refusal = request_changes(cy, path)
-    expect refusal.status() == 409 and refusal.text_at("code") == "published"
+    expect_conflict(request_changes(cy, path), "published")
   })
 }
 
@@ -656,7 +642,7 @@ test "publishing reports faults, then open requests, then a missing approval" {
     expect_objectors(publish(ann, path), ["bo", "cy"])
 
     for name in ["bo", "cy"] { _ = withdraw(ann, path, name) }
-    expect publish(ann, path).text_at("code") == "not_approved"
+    expect_conflict(publish(ann, path), "not_approved")
   })
 }
 
@@ -939,8 +925,7 @@ test "a handover that's refused changes nothing" {
     _ = (approve(bo, path), approve(cy, path), publish(ann, path))
     published = whole_view(ann, path)
     for name in ["di", "bo", "ann", "nobody"] {
-      refusal = hand_over(ann, path, name)
-      expect refusal.status() == 409 and refusal.text_at("code") == "published"
+      expect_conflict(hand_over(ann, path, name), "published")
     }
 
     expect whole_view(ann, path) == published and ann.get(path).text_at("designer") == "ann"
@@ -970,7 +955,7 @@ test "a reviewer who is handed the draft can't publish it on their own approval"
     expect hand_over(ann, path, "bo").status() == 204
     expect reviews(bo, path) == [("cy", false)] and queue(bo) == []
     expect approve(bo, path).status() == 403
-    expect publish(bo, path).text_at("code") == "not_approved"
+    expect_conflict(publish(bo, path), "not_approved")
 
     _ = hand_over(bo, path, "ann")
     expect bo.get(path).status() == 404 and reviews(ann, path) == [("cy", false)]
@@ -1195,7 +1180,7 @@ test "whatever races a handover, the new designer isn't left as a reviewer" {
 
     expect statuses == [204, 204] or statuses == [204, if rival == 0 { 404 } else { 403 }]
     expect reviews(heir, path).all(review => review.0 != name)
-    expect publish(heir, path).text_at("code") == "not_approved"
+    expect_conflict(publish(heir, path), "not_approved")
   })
 }
 
@@ -1510,10 +1495,8 @@ test "the server agrees with a plain model" {
 
 test "the database refuses to change what has been approved, or to store a false approval" {
   with_server(() => {
-    ann = member("ann")
-    path = add_draft(ann)
-    _ = approve(invited(ann, path, "bo"), path)
-    _ = (invited(ann, path, "cy"), member("di"))
+    Studio { path, bo, .. } = studio()
+    _ = approve(bo, path)
     expect breaks("approval_pattern_id_version_fkey", "update pattern set version = 2")
     expect breaks("edit_makes_a_version", "update pattern set title = 'Other'")
     expect breaks("edit_makes_a_version", "update pattern set width = 200")
@@ -1596,10 +1579,9 @@ test "the database refuses a published pattern that has no approval, or that cha
 
 test "the database refuses any change to a published pattern's invitations and approvals" {
   with_server(() => {
-    ann = member("ann")
-    (path, _, _) = (add_draft(ann), add_draft(ann, "Other"), member("ed"))
-    for name in ["bo", "cy"] { _ = approve(invited(ann, path, name), path) }
-    _ = (invited(ann, path, "di"), publish(ann, path))
+    Studio { path, ann, bo, cy, .. } = studio()
+    _ = (add_draft(ann, "Other"), member("ed"), invite(ann, path, "di"))
+    _ = (approve(bo, path), approve(cy, path), publish(ann, path))
     expect breaks("published_gains_no_invitation", "insert into invitation values (1, 'ed')")
     expect breaks("published_loses_no_invitation", "delete from invitation where reviewer = 'di'")
     expect breaks("published_gains_no_approval", "insert into approval values (1, 'di', 1)")

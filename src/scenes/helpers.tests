@@ -132,7 +132,7 @@ pub fn expect_conflict(refusal: Reply, code: Str) {
 }
 
 pub fn expect_objectors(refusal: Reply, names: [Str]) {
-  expect refusal.status() == 409 and refusal.text_at("code") == "changes_requested"
+  expect_conflict(refusal, "changes_requested")
   expect refusal.json_at("reviewers") == json.encode(names)
 }
 
