@@ -31,6 +31,19 @@ with Keys, KeyChecks =
 
 pub fn with_server(scene: fn()) { test_db.run(main, database.Migrations.steps, scene) }
 
+// What earlier releases left behind: how many migrations each had run, and the last of them.
+pub table OldDatabase     | migrations: Size {
+  before_version_rules    | 14  // published_is_final
+  before_change_requests  | 25  // patterns_are_never_deleted
+  before_handovers        | 31  // published_gains_no_request
+  before_former_designers | 38  // handovers_are_never_deleted
+}
+
+// The server starts on that database, with the rows that `inserts` add, and brings it up to date.
+pub fn with_old_database(release: OldDatabase, inserts: [Sql], scene: fn()) {
+  test_db.run(main, database.Migrations.steps[..release.migrations], inserts: inserts, scene)
+}
+
 // ## Accounts
 
 test "only the admin adds accounts" {
@@ -1555,12 +1568,11 @@ test "the database refuses to carry an approval over to a new version" {
 }
 
 test "a draft from before the rules on versions keeps them too, and can still be edited" {
-  steps = database.Migrations.steps[..14]
   inserts: List<Sql> = [
     "insert into pattern (designer, title, width, height) values ('admin', 'Old', 100, 100)",
     "insert into crease values (1, 0, 0, 0, 100, 100, 'valley')",
   ]
-  test_db.run(main, steps, inserts: inserts, () => {
+  with_old_database(:before_version_rules, inserts, () => {
     expect breaks("version_fixes_creases", "delete from crease")
     expect admin().put("/patterns/1", design("New")).int_at("version") == 2
   })
@@ -1678,28 +1690,26 @@ test "the database refuses to publish over an open request, or to change the req
 }
 
 test "a database from before change requests carries on, with none" {
-  steps = database.Migrations.steps[..25]
   inserts: List<Sql> = [
     "insert into account (name) values ('bo')",
     "insert into pattern (designer, title, width, height) values ('admin', 'Old', 100, 100)",
     "insert into invitation values (1, 'bo')",
     "insert into approval values (1, 'bo', 1)",
   ]
-  test_db.run(main, steps, inserts: inserts, () => {
+  with_old_database(:before_change_requests, inserts, () => {
     expect requests(admin(), "/patterns/1") == []
     expect publish(admin(), "/patterns/1").status() == 200
   })
 }
 
 test "a draft from before handovers can be handed over, with its review" {
-  steps = database.Migrations.steps[..31]
   inserts: List<Sql> = [
     "insert into account (name) values ('bo')",
     "insert into pattern (designer, title, width, height) values ('admin', 'Old', 100, 100)",
     "insert into invitation values (1, 'bo')",
     "insert into approval values (1, 'bo', 1)",
   ]
-  test_db.run(main, steps, inserts: inserts, () => {
+  with_old_database(:before_handovers, inserts, () => {
     di = member("di")
     expect hand_over(admin(), "/patterns/1", "di").status() == 204
     expect admin().get("/patterns/1").status() == 404
@@ -1708,14 +1718,13 @@ test "a draft from before handovers can be handed over, with its review" {
 }
 
 test "handovers from before former designers were shown are named too" {
-  steps = database.Migrations.steps[..38]
   inserts: List<Sql> = [
     "insert into account (name) values ('ed'), ('di')",
     "insert into pattern (designer, title, width, height) values ('di', 'Old', 100, 100)",
     "insert into invitation values (1, 'admin')",
     "insert into handover (pattern_id, former_designer) values (1, 'ed'), (1, 'di'), (1, 'ed')",
   ]
-  test_db.run(main, steps, inserts: inserts, () => {
+  with_old_database(:before_former_designers, inserts, () => {
     expect_former_designers(admin(), "/patterns/1", ["ed", "di"])
   })
 }
