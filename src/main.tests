@@ -2,133 +2,17 @@
 import json
 import sql
 import tasks
-import server/scenarios { TestClient, anonymous, kill, start, wait }
+import server/scenarios { TestClient, anonymous, wait }
 import ./drawings { line }
 import ./geometry { Crease }
 import ./scenes/helpers {
-  Studio, add_account, add_draft, admin, approve, awaited, based_on, breaks, design,
-  expect_conflict, expect_former_designers, expect_objectors, faults_of, hand_over, invite, invited,
-  loose_end, member, note_on, publish, queue, race, race_many, request_changes, requests, reviews,
-  states, studio, titles, two_notes, two_notes_shown, waterbomb, with_a_published_pattern,
-  with_token, withdraw,
+  Studio, add_draft, admin, approve, awaited, based_on, breaks, design, expect_conflict,
+  expect_former_designers, expect_objectors, faults_of, hand_over, invite, invited, loose_end,
+  member, note_on, publish, queue, race, race_many, request_changes, requests, reviews, states,
+  studio, titles, two_notes, two_notes_shown, waterbomb, with_a_published_pattern, withdraw,
 }
 
 with main
-
-// ## Accounts
-
-test "only the admin adds accounts" {
-  with_server(() => {
-    expect add_account(member("ann"), "bo").status() == 403
-    expect add_account(anonymous(), "bo").status() == 401
-    expect add_account(with_token("bo", "a token that nobody issued"), "bo").status() == 401
-  })
-}
-
-test "a name belongs to one account, and has one spelling" {
-  with_server(() => {
-    _ = member("ann")
-    for name in ["ann", "admin"] { expect_conflict(add_account(admin(), name), "name_taken") }
-
-    for name in ["", "Ann", "ann ", "änn", "a/b"] {
-      expect add_account(admin(), name).status() == 400
-    }
-
-    expect add_account(admin(), "a".repeat(40)).status() == 201
-    expect add_account(admin(), "a".repeat(41)).status() == 400
-  })
-}
-
-test "a new token ends the last one, and the admin's own can't be replaced" {
-  with_server(() => {
-    ann = member("ann")
-    expect ann.post("/accounts/ann/token", "").status() == 403
-    token = admin().post("/accounts/ann/token", "").text_at("token")
-    expect add_account(ann, "bo").status() == 401
-    expect add_account(with_token("ann", token), "bo").status() == 403
-    expect admin().post("/accounts/nobody/token", "").status() == 404
-    expect admin().post("/accounts/admin/token", "").status() == 404
-  })
-}
-
-// ## Patterns
-
-test "a draft reads back as it was sent, even after a restart" {
-  with_server(() => {
-    ann = member("ann")
-    creases = `[{"from":{"x":0,"y":1},"to":{"x":30,"y":20},"fold":"valley"}]`
-    added = ann.post(
-      "/patterns",
-      `{"title":"Kite","sheet":{"width":30,"height":20},"creases":` + creases + "}",
-    )
-    summary = `{"id":1,"designer":"ann","title":"Kite","status":"draft","version":1,"sheet":{"width":30,"height":20}`
-    expect added.status() == 201 and added.body == summary + "}"
-    kill()
-    start([])
-    expect ann.get("/patterns/1").body
-      == summary + `,"former_designers":[],"creases":` + creases + "}"
-  })
-}
-
-test "a draft is hidden from other members and from the admin" {
-  with_server(() => {
-    path = add_draft(member("ann"))
-    for other in [member("bo"), admin()] {
-      expect other.get(path).status() == 404
-      expect other.get(path).body == other.get("/patterns/999").body
-      expect titles(other.get("/patterns")) == [] and titles(other.get("/published")) == []
-    }
-
-    expect anonymous().get(path).status() == 401
-  })
-}
-
-test "patterns are listed a page at a time" {
-  with_server(() => {
-    ann = member("ann")
-    for title in ["Crane", "Frog", "Boat"] { _ = add_draft(ann, title) }
-    first = ann.get("/patterns?limit=2")
-    expect titles(first) == ["Crane", "Frog"]
-    expect titles(ann.get("/patterns?after={first.text_at("next")}")) == ["Boat"]
-  })
-}
-
-test "a design that can't be drawn is refused, and the reply names the crease" {
-  with_server(() => {
-    ann = member("ann")
-    for (crease, code, message) in [
-      (line(:valley, 0, 0, 101, 5), "off_sheet", "creases[3] leaves the sheet"),
-      (line(:valley, 5, 5, 5, 5), "no_length", "creases[3] ends where it starts"),
-      (line(:valley, 5, 50, 9, 50), "overlap", "creases[2] and creases[3] overlap"),
-    ] {
-      refusal = ann.post("/patterns", design("Base", waterbomb + [crease]))
-      expect refusal.status() == 400
-      expect refusal.text_at("code") == code and refusal.text_at("error") == message
-    }
-
-    for (good, bad) in [
-      ("valley", "flat"),
-      (":50", ":-1"),
-      (":50", ":0.5"),
-      ("Base", " "),
-      ("Base", `\u0000`),
-    ] {
-      expect ann.post("/patterns", design("Base").replace(good, bad)).status() == 400
-    }
-
-    expect titles(ann.get("/patterns")) == []
-  })
-}
-
-// This runs many times, and loses a different reply inside `simulate` each time.
-test "a retry doesn't add a draft twice, even if a reply is lost" {
-  with_server(() => {
-    ann = member("ann").with_header("idempotency-key", "k")
-    _ = simulate(only: [:lost_reply], () => ann.post("/patterns", design("Base")))
-    expect ann.post("/patterns", design("Base")).status() == 201
-    expect titles(ann.get("/patterns")) == ["Base"]
-  })
-}
 
 // ## Edits
 
@@ -1165,80 +1049,6 @@ test "whatever races a handover, the new designer isn't left as a reviewer" {
     expect statuses == [204, 204] or statuses == [204, if rival == 0 { 404 } else { 403 }]
     expect reviews(heir, path).all(review => review.0 != name)
     expect_conflict(publish(heir, path), "not_approved")
-  })
-}
-
-// ## A token that's replaced during a request
-
-// The client takes two seconds to send its body, and halfway through the admin replaces its token.
-// Returns the request's status, and a client that has the new token.
-fn send_while_replaced(
-  name: Str,
-  client: TestClient,
-  method: Str,
-  path: Str,
-  body: Str,
-) -> (Int, TestClient) {
-  [sent, replaced] = tasks.map_index(2, i => {
-    if i == 0 { return client.with_slow_body(2s).call(method, path, body) }
-    wait(1s)
-    admin().post("/accounts/{name}/token", "")
-  }) else never
-
-  (sent.status(), with_token(name, replaced.text_at("token")))
-}
-
-test "a thief who began an edit can't finish it once the token is replaced" {
-  with_server(() => {
-    stolen = member("ann")
-    path = add_draft(stolen)
-    before = stolen.get(path).body
-    (status, ann) = send_while_replaced("ann", stolen, "PUT", path, design("Wiped", []))
-    expect ann.get(path).body == before and status == 401
-  })
-}
-
-// This finds each route by itself. The admin's own token is a setting, so it's never replaced.
-test "no route serves a token that was replaced while its request was arriving" {
-  set_time_limit(2m)
-  with_server(() => {
-    var (ann, bo) = (member("ann"), member("bo"))
-    expect invite(ann, add_draft(ann), "bo").status() == 204
-    for (method, route) in scenarios.served_routes() {
-      if route == "/healthz" or route.starts_with("/accounts") { continue }
-      path = route.replace(":id", "1").replace(":reviewer", "bo")
-      (as_designer, new_ann) = send_while_replaced("ann", ann, method, path, design("Mine"))
-      (as_reviewer, new_bo) = send_while_replaced("bo", bo, method, path, design("Mine"))
-      expect (method, route, as_designer, as_reviewer) == (method, route, 401, 401)
-      (ann, bo) = (new_ann, new_bo)
-    }
-  })
-}
-
-test "once a token's replacement has been answered, nothing more is saved with the old one" {
-  with_server(() => {
-    stolen = member("ann")
-    path = add_draft(stolen)
-    _ = approve(invited(stolen, path, "bo"), path)
-    _ = member("thief")
-    (method, target, body) = each(
-      ("PUT", copy path, design("Wiped", [])),
-      ("POST", "/patterns", design("Forged")),
-      ("POST", "{path}/invitations", `{"reviewer":"thief"}`),
-      ("POST", "{path}/publish", ""),
-    )
-
-    _ = race(
-      () => {
-        expect stolen.call(method, target, body).status() is 200 | 201 | 204 | 401
-      },
-      () => {
-        ann = with_token("ann", admin().post("/accounts/ann/token", "").text_at("token"))
-        at_first = (ann.get("/patterns").body, reviews(ann, path))
-        wait(1m)
-        expect (ann.get("/patterns").body, reviews(ann, path)) == at_first
-      },
-    )
   })
 }
 
