@@ -1,6 +1,7 @@
 // Starts the real server beside a database, on a simulated network and clock. A file of tests says
 // `with main` to get these fakes.
 import keys { FakeKeys }
+import sql
 import server/db { Schema }
 import server/scenarios
 import server/test_db

@@ -136,12 +136,6 @@ pub fn expect_objectors(refusal: Reply, names: [Str]) {
   expect refusal.json_at("reviewers") == json.encode(names)
 }
 
-// The reviewer is told the same by the draft, and by its place at the top of their queue.
-pub fn expect_former_designers(reviewer: TestClient, path: Str, names: [Str]) {
-  expect reviewer.get(path).json_at("former_designers") == json.encode(names)
-  expect reviewer.get("/review-queue").json_at("items.0.former_designers") == json.encode(names)
-}
-
 // ## Where a scene starts
 
 pub data Studio { path: Text, ann: TestClient, bo: TestClient, cy: TestClient, di: TestClient }

@@ -1,16 +1,17 @@
-// These tests run the real server beside an empty database, on a simulated network and clock.
+// Handing a draft to another member.
+import json
 import sql
 import tasks
 import server/scenarios { TestClient, wait }
-import ./scenes/helpers {
+import ../access
+import ../main { with_old_database, with_server }
+import ./helpers {
   Studio, add_draft, admin, approve, awaited, based_on, breaks, design, expect_conflict,
-  expect_former_designers, expect_objectors, hand_over, invite, invited, member, publish, queue,
-  race, race_many, request_changes, requests, reviews, studio, titles, two_notes_shown, withdraw,
+  expect_objectors, hand_over, invite, invited, member, publish, queue, race, race_many,
+  request_changes, requests, reviews, studio, titles, two_notes_shown, withdraw,
 }
 
 with main
-
-// ## Handing a draft over
 
 // All that the client is shown of a pattern and its review.
 fn whole_view(client: TestClient, path: Str) -> List<Text> {
@@ -20,6 +21,12 @@ fn whole_view(client: TestClient, path: Str) -> List<Text> {
 // A reply about a pattern that had never been handed over, as it should be once these people have.
 fn with_former(names: Str, reply: Str) -> Text {
   reply.replace(`"former_designers":[]`, `"former_designers":` + names)
+}
+
+// The reviewer is told the same by the draft, and by its place at the top of their queue.
+fn expect_former_designers(reviewer: TestClient, path: Str, names: [Str]) {
+  expect reviewer.get(path).json_at("former_designers") == json.encode(names)
+  expect reviewer.get("/review-queue").json_at("items.0.former_designers") == json.encode(names)
 }
 
 test "a draft that's handed over is the new designer's, and is hidden from the former one" {
@@ -129,39 +136,6 @@ test "a reviewer who is handed the draft has their own request dismissed, and no
   })
 }
 
-test "a retry of a handover changes nothing, even once the draft has been handed back" {
-  with_server(() => {
-    Studio { path, ann, di, .. } = studio()
-    handed_back = whole_view(ann, path).map(reply => with_former(`["ann","di"]`, reply))
-    retrying = ann.with_header("idempotency-key", "k")
-    for _ in 0..2 { expect hand_over(retrying, path, "di").status() == 204 }
-    expect hand_over(ann, path, "di").status() == 404
-
-    expect hand_over(di, path, "ann").status() == 204
-    expect hand_over(retrying, path, "di").status() == 204
-    expect whole_view(ann, path) == handed_back and di.get(path).status() == 404
-  })
-}
-
-test "a former designer's retries save nothing, and show nothing that came after the handover" {
-  with_server(() => {
-    (ann, di) = (member("ann"), member("di"))
-    (adding, editing) =
-      (ann.with_header("idempotency-key", "a"), ann.with_header("idempotency-key", "e"))
-    added = adding.post("/patterns", design("Base"))
-    path = "/patterns/{added.int_at("id")}"
-    _ = (
-      editing.put(path, design("Edited")),
-      hand_over(ann, path, "di"),
-      di.put(path, design("Di's")),
-    )
-    before = whole_view(di, path)
-    expect adding.post("/patterns", design("Base")).body == added.body
-    expect editing.put(path, design("Edited")).status() == 404
-    expect whole_view(di, path) == before and titles(ann.get("/patterns")) == []
-  })
-}
-
 test "a pattern names everyone who has handed it over, once each, in the order that they first did" {
   with_server(() => {
     Studio { path, ann, bo, di, .. } = studio()
@@ -196,6 +170,41 @@ test "a pattern names everyone who has handed it over, once each, in the order t
   })
 }
 
+// ## Races and retries
+
+test "a retry of a handover changes nothing, even once the draft has been handed back" {
+  with_server(() => {
+    Studio { path, ann, di, .. } = studio()
+    handed_back = whole_view(ann, path).map(reply => with_former(`["ann","di"]`, reply))
+    retrying = ann.with_header("idempotency-key", "k")
+    for _ in 0..2 { expect hand_over(retrying, path, "di").status() == 204 }
+    expect hand_over(ann, path, "di").status() == 404
+
+    expect hand_over(di, path, "ann").status() == 204
+    expect hand_over(retrying, path, "di").status() == 204
+    expect whole_view(ann, path) == handed_back and di.get(path).status() == 404
+  })
+}
+
+test "a former designer's retries save nothing, and show nothing that came after the handover" {
+  with_server(() => {
+    (ann, di) = (member("ann"), member("di"))
+    (adding, editing) =
+      (ann.with_header("idempotency-key", "a"), ann.with_header("idempotency-key", "e"))
+    added = adding.post("/patterns", design("Base"))
+    path = "/patterns/{added.int_at("id")}"
+    _ = (
+      editing.put(path, design("Edited")),
+      hand_over(ann, path, "di"),
+      di.put(path, design("Di's")),
+    )
+    before = whole_view(di, path)
+    expect adding.post("/patterns", design("Base")).body == added.body
+    expect editing.put(path, design("Edited")).status() == 404
+    expect whole_view(di, path) == before and titles(ann.get("/patterns")) == []
+  })
+}
+
 test "of two handovers at once, just one succeeds" {
   with_server(() => {
     Studio { path, ann, bo, .. } = studio()
@@ -205,6 +214,27 @@ test "of two handovers at once, just one succeeds" {
 
     expect statuses == [204, 404] or statuses == [404, 204]
     expect bo.get(path).text_at("designer") == if statuses[0] == 204 { "di" } else { "ed" }
+  })
+}
+
+test "whatever races a handover, the new designer isn't left as a reviewer" {
+  set_time_limit(2m)
+  rival = each(0..3)
+  with_server(() => {
+    Studio { path, ann, bo, di, .. } = studio()
+    (name, heir) = if rival == 0 { ("di", di) } else { ("bo", bo) }
+    statuses = race(
+      () => hand_over(ann, path, name).status(),
+      () => match rival {
+        0 => invite(ann, path, "di").status()
+        1 => approve(bo, path).status()
+        else => request_changes(bo, path).status()
+      },
+    )
+
+    expect statuses == [204, 204] or statuses == [204, if rival == 0 { 404 } else { 403 }]
+    expect reviews(heir, path).all(review => review.0 != name)
+    expect_conflict(publish(heir, path), "not_approved")
   })
 }
 
@@ -318,27 +348,6 @@ test "a handover stops only the writes to that draft, and the admin's as it does
   })
 }
 
-test "whatever races a handover, the new designer isn't left as a reviewer" {
-  set_time_limit(2m)
-  rival = each(0..3)
-  with_server(() => {
-    Studio { path, ann, bo, di, .. } = studio()
-    (name, heir) = if rival == 0 { ("di", di) } else { ("bo", bo) }
-    statuses = race(
-      () => hand_over(ann, path, name).status(),
-      () => match rival {
-        0 => invite(ann, path, "di").status()
-        1 => approve(bo, path).status()
-        else => request_changes(bo, path).status()
-      },
-    )
-
-    expect statuses == [204, 204] or statuses == [204, if rival == 0 { 404 } else { 403 }]
-    expect reviews(heir, path).all(review => review.0 != name)
-    expect_conflict(publish(heir, path), "not_approved")
-  })
-}
-
 // ## The database's own rules
 
 // Makes these changes to Ann's pattern, and records that she has handed it over.
@@ -379,6 +388,8 @@ test "the database refuses a handover that isn't recorded, and never forgets one
     expect breaks("handovers_are_never_deleted", "delete from handover")
   })
 }
+
+// ## Old databases
 
 test "a draft from before handovers can be handed over, with its review" {
   inserts: List<Sql> = [
