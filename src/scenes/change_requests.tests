@@ -3,7 +3,7 @@ import sql
 import ../main { with_old_database, with_server }
 import ./helpers {
   Studio, admin, approve, breaks, design, expect_conflict, invite, note_on, publish, race,
-  race_many, request_changes, requests, reviews, states, studio, two_notes, two_notes_shown,
+  race_many, request_changes, requests, reviews, states, studio, titles, two_notes, two_notes_shown,
   waterbomb, withdraw,
 }
 
@@ -35,6 +35,17 @@ test "a request stays open after an edit, and shows the crease as it was" {
           == `[{"reviewer":"bo","version":1,"state":"open","notes":` + two_notes_shown + "}]"
       }
     }
+  })
+}
+
+test "a note isn't trimmed, and a crease of null is none, but one of 0 is the first" {
+  with_server(() => {
+    Studio { path, ann, bo, .. } = studio()
+    notes = `[{"text":" Flip it ","crease":null},{"text":"Here","crease":0}]`
+    expect request_changes(bo, path, 1, notes).status() == 204
+    expect ann.get("{path}/change-requests").json_at("items.0.notes")
+      == `[{"text":" Flip it "},{"text":"Here","crease":0,`
+        + `"line":{"from":{"x":0,"y":0},"to":{"x":100,"y":100},"fold":"valley"}}]`
   })
 }
 
@@ -150,6 +161,20 @@ test "a request stays private once its pattern is published" {
     for reader in [ann, bo] { expect requests(reader, path) == ["bo resolved"] }
     for reader in [cy, di, admin()] { expect requests(reader, path) == [] }
     expect_conflict(request_changes(cy, path), "published")
+  })
+}
+
+test "once a pattern is published, a withdrawn reviewer reads their request but has no part in it" {
+  with_server(() => {
+    Studio { path, ann, bo, cy, .. } = studio()
+    _ = (request_changes(bo, path), withdraw(ann, path, "bo"))
+    expect bo.get("{path}/change-requests").status() == 404
+
+    _ = approve(cy, path)
+    expect publish(ann, path).status() == 200
+    expect requests(bo, path) == ["bo dismissed"] and requests(cy, path) == []
+    expect reviews(bo, path) == [] and titles(bo.get("/patterns")) == []
+    expect approve(bo, path).status() == 403
   })
 }
 

@@ -20,7 +20,7 @@ test "an edit replaces the design of that draft alone, and makes a new version" 
     (path, other) = (add_draft(ann), add_draft(ann, "Other"))
     before = ann.get(other).body
     creases = [line(:mountain, 7, 0, 7, 9)]
-    book = design("Book", creases).replace(`"width":100`, `"width":14`)
+    book = design("Book", creases, width: 14)
     expect ann.put(path, book).int_at("version") == 2
 
     shown = ann.get(path)
@@ -38,6 +38,25 @@ test "an edit that's refused changes nothing" {
     expect ann.put(path, design("Doubled", waterbomb + waterbomb)).text_at("code") == "overlap"
     expect member("bo").put(path, design("Mine")).status() == 404
     expect ann.get(path).body == before
+  })
+}
+
+test "an edit's title and sheet may reach their limits, and its title isn't trimmed" {
+  with_server(() => {
+    Studio { path, ann, bo, .. } = studio()
+    for (body, field) in [
+      (design("鶴".repeat(201)), "title"),
+      (design("Base", [], width: 0), "sheet.width"),
+      (design("Base", [], height: 1_000_001), "sheet.height"),
+    ] {
+      refusal = ann.put(path, body)
+      expect refusal.status() == 400 and refusal.text_at("field") == field
+    }
+
+    title = " {"鶴".repeat(198)} "
+    saved = ann.put(path, design(title, [], width: 1, height: 1_000_000))
+    expect saved.status() == 200 and saved.int_at("version") == 2
+    expect bo.get(path).text_at("title") == title
   })
 }
 
@@ -81,6 +100,22 @@ test "a stale edit is refused, and keeps the newer one and its approvals" {
 
     expect ann.put(path, design("Base")).int_at("version") == 3
     expect ann.put(path, based_on("null", design("Base"))).int_at("version") == 4
+  })
+}
+
+test "a version of 64 bits is stale and a larger one is malformed, in an edit as in a review" {
+  with_server(() => {
+    Studio { path, ann, bo, .. } = studio()
+    for (client, method, target, body) in [
+      (ann, "PUT", copy path, based_on("N", design("Base"))),
+      (bo, "POST", "{path}/approvals", `{"version":N}`),
+      (bo, "POST", "{path}/change-requests", `{"version":N,"notes":[{"text":"Fix"}]}`),
+    ] {
+      stale = client.call(method, target, body.replace("N", "9223372036854775807"))
+      expect_conflict(stale, "not_current")
+      malformed = client.call(method, target, body.replace("N", "9223372036854775808"))
+      expect malformed.status() == 400 and malformed.text_at("field") == "version"
+    }
   })
 }
 

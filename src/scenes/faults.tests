@@ -1,4 +1,5 @@
 // Asking for a pattern's faults. The checks themselves are tested in src/folding.tests.
+import ../drawings { line }
 import ../geometry { Crease }
 import ../main { with_server }
 import ./helpers {
@@ -36,6 +37,28 @@ test "every member sees that a published pattern has no faults" {
   with_a_published_pattern(() => {
     report = faults_of(member("di"), "/patterns/1")
     expect report.status() == 200 and report.body == no_faults
+  })
+}
+
+test "the sheet's edge isn't checked, a vertex has one fault, and a blank sheet has none" {
+  with_server(() => {
+    Studio { path, ann, bo, .. } = studio()
+    edges: List<Crease> = [
+      line(:mountain, 0, 0, 100, 0),
+      line(:mountain, 100, 0, 100, 100),
+      line(:mountain, 100, 100, 0, 100),
+      line(:mountain, 0, 100, 0, 0),
+    ]
+    expect ann.put(path, design("Framed", waterbomb + edges)).status() == 200
+    expect faults_of(ann, path).body == `{"version":2,"faults":[]}`
+
+    fails_both = [line(:mountain, 50, 50, 100, 50), line(:valley, 50, 50, 50, 100)]
+    _ = ann.put(path, design("Corner", fails_both))
+    expect faults_of(ann, path).body
+      == `{"version":3,"faults":[{"vertex":{"x":50,"y":50},"check":"maekawa","mountains":1,"valleys":1}]}`
+
+    _ = (ann.put(path, design("Blank", [])), approve(bo, path, 4))
+    expect publish(ann, path).status() == 200
   })
 }
 

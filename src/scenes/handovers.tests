@@ -110,6 +110,19 @@ test "the new designer edits, withdraws invitations and invites, even the former
   })
 }
 
+test "a former designer who is invited back is a reviewer like any other" {
+  with_server(() => {
+    Studio { path, ann, bo, di, .. } = studio()
+    _ = (request_changes(bo, path), hand_over(ann, path, "di"), invite(di, path, "ann"))
+    expect ann.get("/review-queue").json_at("items")
+      == `[{"id":1,"designer":"di","title":"Base","version":1,"former_designers":["ann"]}]`
+    expect requests(ann, path) == [] and reviews(ann, path) == [("ann", false)]
+    expect ann.put(path, based_on("1", design("Mine"))).status() == 403
+    expect di.get("/pending-reviews").json_at("items")
+      == `[{"id":1,"title":"Base","version":1,"awaiting":["ann","bo","cy"],"changes_requested":["bo"]}]`
+  })
+}
+
 test "a reviewer who is handed the draft can't publish it on their own approval" {
   with_server(() => {
     Studio { path, ann, bo, cy, .. } = studio()

@@ -7,7 +7,7 @@ import server/scenarios { Reply, TestClient, as_user }
 import server/test_db
 import ../access
 import ../change_requests { ChangeRequest }
-import ../drawings { line, square }
+import ../drawings { line }
 import ../geometry { Crease }
 import ../main { admin_token, with_server }
 
@@ -22,8 +22,14 @@ pub const waterbomb: List<Crease> = [
 
 pub const loose_end: List<Crease> = [line(:valley, 0, 0, 50, 50)]
 
-pub fn design(title: Str, creases: [Crease] = waterbomb) -> Text {
-  json.object().put("title", title).put("sheet", square(100)).put("creases", creases).finish()
+pub fn design(
+  title: Str,
+  creases: [Crease] = waterbomb,
+  width: Int = 100,
+  height: Int = 100,
+) -> Text {
+  sheet = json.object().put("width", width).put("height", height)
+  json.object().put("title", title).object("sheet", sheet).put("creases", creases).finish()
 }
 
 // `version` goes into the JSON as it is.
