@@ -9,7 +9,9 @@ from concurrent.futures import ThreadPoolExecutor
 from pathlib import Path
 
 sys.path.insert(0, str(Path(__file__).parent.parent / "test"))
-from largest import NO_FAULTS, call, lattice, member, must, running_server, shared_draft, test_crowd
+from client import call, member, must, running_server, shared_draft
+from drawings import lattice
+from largest import NO_FAULTS, test_crowd
 
 
 def test_thirty_reviewers():

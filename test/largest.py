@@ -4,93 +4,14 @@ import json
 import os
 import random
 import socket
-import subprocess
 import time
-import urllib.error
-import urllib.request
 from concurrent.futures import ThreadPoolExecutor
-from contextlib import contextmanager
 
-ADMIN = "the admin's token for this script"
-MAX_CREASES = 5000
-SIDE = 1_000_000
+from client import ADMIN, call, encode, member, must, running_server, shared_draft
+from drawings import MAX_CREASES, WATERBOMB, design, fan, lattice, line, pleats, tangle
+
 REQUEST = {"version": 1, "notes": [{"text": "Name the model"}]}
 NO_FAULTS = {"version": 1, "faults": []}
-
-
-def encode(body):
-    return json.dumps(body, indent=2).encode()
-
-
-def call(token, method, path, body=None, headers={}):
-    request = urllib.request.Request(
-        os.environ["URL"] + path,
-        data=encode(body) if isinstance(body, dict) else body,
-        headers={"Authorization": f"Bearer {token}", "Content-Type": "application/json", **headers},
-        method=method,
-    )
-    try:
-        response = urllib.request.urlopen(request, timeout=60)
-    except urllib.error.HTTPError as refusal:
-        response = refusal
-    with response:
-        return response.status, json.loads(response.read() or "null")
-
-
-def must(status, token, method, path, body=None):
-    got, reply = call(token, method, path, body)
-    assert got == status, (method, path, got, reply)
-    return reply
-
-
-def member(name):
-    return must(201, ADMIN, "POST", "/accounts", {"name": name})["token"]
-
-
-def line(fold, x1, y1, x2, y2):
-    return {"from": {"x": x1, "y": y1}, "to": {"x": x2, "y": y2}, "fold": fold}
-
-
-def design(creases, side=SIDE):
-    return {"title": "鶴" * 200, "sheet": {"width": side, "height": side}, "creases": creases}
-
-
-WATERBOMB = design(
-    [line("valley", 0, 0, 100, 100), line("valley", 100, 0, 0, 100), line("mountain", 0, 50, 100, 50)], 100
-)
-
-
-def lattice(cells):
-    """Rows, columns and diagonals, which cross in threes. Every vertex passes, so all are checked."""
-    step = SIDE // cells
-    side = step * cells
-    creases = [line("valley", 0, 0, side, side)]
-    for at in range(step, side, step):
-        creases += [line("mountain", at, 0, at, side), line("mountain", 0, at, side, at)]
-        creases += [line("valley", at, 0, side, side - at), line("valley", 0, at, side - at, side)]
-    return design(creases, side)
-
-
-def fan():
-    """Every crease passes through the middle, so each meets every other at one vertex."""
-    folds = ["mountain", "valley"]
-    return design([line(folds[i % 2], i * 199, 0, SIDE - i * 199, SIDE) for i in range(MAX_CREASES - 1)])
-
-
-def pleats(count):
-    return design([line("valley", 0, y + 1, SIDE, y + 1) for y in range(count)])
-
-
-def tangle():
-    """Every crease crosses every other, nearly always at a vertex of their own."""
-    return design([line("valley", 0, i * 199, SIDE, SIDE - i * i // 26 - i) for i in range(MAX_CREASES)])
-
-
-def shared_draft(designer, pattern, reviewers):
-    path = f"/patterns/{must(201, designer, 'POST', '/patterns', pattern)['id']}"
-    for name in reviewers:
-        must(204, designer, "POST", f"{path}/invitations", {"reviewer": name})
-    return path
 
 
 def test_largest_patterns(ann, bo):
@@ -383,28 +304,6 @@ def test_replacing_a_busy_token():
 
     # Only the saves that were ahead of it in the queue get through.
     assert saved <= 3 * thieves, saved
-
-
-def wait_until_up(server):
-    for _ in range(600):
-        assert server.poll() is None, "the server stopped"
-        try:
-            urllib.request.urlopen(os.environ["URL"] + "/healthz").close()
-            return
-        except OSError:
-            time.sleep(0.1)
-    raise AssertionError("the server didn't start")
-
-
-@contextmanager
-def running_server():
-    server = subprocess.Popen([os.environ["PROGRAM"]], env={**os.environ, "ADMIN_TOKEN": ADMIN})
-    try:
-        wait_until_up(server)
-        yield
-    finally:
-        server.terminate()
-        server.wait()
 
 
 def main():
