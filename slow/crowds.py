@@ -11,7 +11,7 @@ from pathlib import Path
 sys.path.insert(0, str(Path(__file__).parent.parent / "test"))
 from client import call, member, must, running_server, shared_draft
 from drawings import lattice
-from largest import NO_FAULTS, test_crowd
+from largest import NO_FAULTS, test_random_crowd_is_answered_as_if_alone
 
 
 def test_thirty_reviewers():
@@ -31,4 +31,5 @@ def test_thirty_reviewers():
 with running_server():
     test_thirty_reviewers()
     for seed, size, cell_counts in [(1, 150, [1250]), (2, 200, [2, 120, 500, 1250]), (3, 400, [2, 120, 300])]:
-        print(f"{test_crowd(seed, size, cell_counts)} of {size} were told busy, with {cell_counts} cells")
+        turned_away = test_random_crowd_is_answered_as_if_alone(seed, size, cell_counts)
+        print(f"{turned_away} of {size} were told busy, with {cell_counts} cells")

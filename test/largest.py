@@ -23,9 +23,8 @@ def test_largest_patterns(ann, bo):
         ("tangle", tangle(), 422),
     ]:
         started = time.monotonic()
-        path = f"/patterns/{must(201, ann, 'POST', '/patterns', pattern)['id']}"
+        path = shared_draft(ann, pattern, ["bo"])
         must(200, ann, "PUT", path, {**pattern, "version": 1})
-        must(204, ann, "POST", f"{path}/invitations", {"reviewer": "bo"})
         assert must(200, bo, "GET", path)["creases"] == pattern["creases"]
         last = len(pattern["creases"]) - 1
         must(204, bo, "POST", f"{path}/change-requests", {"version": 2, "notes": [{"text": "Here", "crease": last}]})
@@ -145,8 +144,7 @@ def test_handing_over_a_collection(ann, bo):
 
 def test_edit_during_check(ann, bo, pool):
     """The checks of version 1 pass, but mustn't let a bad version 2 be published."""
-    path = f"/patterns/{must(201, ann, 'POST', '/patterns', lattice(600))['id']}"
-    must(204, ann, "POST", f"{path}/invitations", {"reviewer": "bo"})
+    path = shared_draft(ann, lattice(600), ["bo"])
     publishing = pool.submit(call, ann, "POST", f"{path}/publish")
     time.sleep(0.1)
     must(200, ann, "PUT", path, design([line("valley", 0, 0, 5, 5)]))
@@ -171,8 +169,7 @@ def test_designers_at_once(pool):
     def work(number):
         designer, reviewer = member(f"designer-{number}"), member(f"reviewer-{number}")
         for _ in range(5):
-            path = f"/patterns/{must(201, designer, 'POST', '/patterns', pleats(200))['id']}"
-            must(204, designer, "POST", f"{path}/invitations", {"reviewer": f"reviewer-{number}"})
+            path = shared_draft(designer, pleats(200), [f"reviewer-{number}"])
             must(204, reviewer, "POST", f"{path}/approvals", {"version": 1})
             must(200, designer, "PUT", path, pleats(300))
             must(409, designer, "POST", f"{path}/publish")
@@ -182,10 +179,10 @@ def test_designers_at_once(pool):
     list(pool.map(work, range(8)))
 
 
-def test_checks_are_shared(ann, bo):
+def test_designers_flood_keeps_no_other_waiting(ann, bo):
     """One designer who asks for many long checks doesn't keep another waiting behind them all."""
     pattern, requests = lattice(700), 32
-    anns, bos = (f"/patterns/{must(201, who, 'POST', '/patterns', pattern)['id']}" for who in (ann, bo))
+    anns, bos = shared_draft(ann, pattern, []), shared_draft(bo, pattern, [])
     with ThreadPoolExecutor(requests) as pool:
         flood = [pool.submit(call, ann, "POST", f"{anns}/publish") for _ in range(requests)]
         time.sleep(0.3)
@@ -196,7 +193,7 @@ def test_checks_are_shared(ann, bo):
     assert ahead <= requests // 4, ahead
 
 
-def test_checks_in_company(ann, bo, cy):
+def test_twelve_largest_checks_all_succeed(ann, bo, cy):
     """Twelve of the largest checks at once all succeed, as do two publications, and a small one doesn't wait."""
     names = [f"checker{number:02}" for number in range(12)]
     checkers = [member(name) for name in names]
@@ -217,7 +214,7 @@ def test_checks_in_company(ann, bo, cy):
     assert ahead == 0, ahead
 
 
-def test_crowd(seed, size, cell_counts):
+def test_random_crowd_is_answered_as_if_alone(seed, size, cell_counts):
     """Whoever else is checking what, each check gets the answer that it gets alone, or `busy` after 20 s.
 
     Nothing is approved, so publishing changes nothing. Returns how many were told `busy`.
@@ -254,7 +251,7 @@ def test_crowd(seed, size, cell_counts):
     return len(turned_away)
 
 
-def test_flood_of_fault_checks(ann, bo):
+def test_reviewers_flood_ends_with_their_access(ann, bo):
     """A reviewer's many checks keep nobody else waiting, and those that outlast their access are refused."""
     for name, refusal in [("withdrawn", 404), ("robbed", 401)]:
         reviewer, requests = member(name), 32
@@ -275,9 +272,8 @@ def test_flood_of_fault_checks(ann, bo):
 
 def test_publishing_a_collection(ann, bo):
     """A designer's checks wait their turn, so a hundred ordinary ones at once all succeed."""
-    paths = [f"/patterns/{must(201, ann, 'POST', '/patterns', lattice(20))['id']}" for _ in range(100)]
+    paths = [shared_draft(ann, lattice(20), ["bo"]) for _ in range(100)]
     for path in paths:
-        must(204, ann, "POST", f"{path}/invitations", {"reviewer": "bo"})
         must(204, bo, "POST", f"{path}/approvals", {"version": 1})
     with ThreadPoolExecutor(len(paths)) as pool:
         list(pool.map(lambda path: must(200, ann, "POST", f"{path}/publish"), paths))
@@ -321,10 +317,10 @@ def main():
         test_handing_over_a_collection(ann, bo)
         test_longest_notes(ann, bo)
         test_reviewers_at_once(ann)
-        test_crowd(seed=0, size=30, cell_counts=[2, 550, 700])
-        test_checks_in_company(ann, bo, cy)
-        test_flood_of_fault_checks(ann, bo)
-        test_checks_are_shared(ann, bo)
+        test_random_crowd_is_answered_as_if_alone(seed=0, size=30, cell_counts=[2, 550, 700])
+        test_twelve_largest_checks_all_succeed(ann, bo, cy)
+        test_reviewers_flood_ends_with_their_access(ann, bo)
+        test_designers_flood_keeps_no_other_waiting(ann, bo)
         test_publishing_a_collection(ann, bo)
         test_replacing_a_busy_token()
 
