@@ -10,8 +10,8 @@ from pathlib import Path
 
 sys.path.insert(0, str(Path(__file__).parent.parent / "test"))
 from client import call, member, must, running_server, shared_draft
+from crowded_checks import NO_FAULTS, test_random_crowd_is_answered_as_if_alone
 from drawings import lattice
-from largest import NO_FAULTS, test_random_crowd_is_answered_as_if_alone
 
 
 def test_thirty_reviewers():
