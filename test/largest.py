@@ -2,7 +2,7 @@
 import time
 
 from client import must, shared_draft
-from drawings import MAX_CREASES, fan, lattice, pleats, tangle
+from drawings import MAX_CREASES, design, fan, lattice, line, pleats, tangle
 
 
 def test_largest_patterns(ann, bo):
@@ -28,6 +28,16 @@ def test_largest_patterns(ann, bo):
         assert must(200, bo, "GET", f"{path}/faults") == {"version": 2, "faults": verdict.get("faults", [])}
 
 
+def test_largest_of_each_lane(ann):
+    """The last crease is checked, in the largest pattern that a lane takes and in the smallest of the next."""
+    for count in [500, 501, 2000, 2001]:
+        creases = [line("valley", 0, y, 10_000, y) for y in range(1, count)] + [line("valley", 0, count, 5, count)]
+        path = shared_draft(ann, design(creases, 10_000), [])
+        fault = {"vertex": {"x": 5, "y": count}, "check": "maekawa", "mountains": 0, "valleys": 1}
+        assert must(200, ann, "GET", f"{path}/faults") == {"version": 1, "faults": [fault]}
+        assert must(422, ann, "POST", f"{path}/publish")["faults"] == [fault]
+
+
 def test_longest_notes(ann, bo):
     """A full page of them, in the characters that take the most room on the way in and on the way out."""
     for letter in ["🦢", "\x01"]:
@@ -43,4 +53,5 @@ def test_longest_notes(ann, bo):
 
 def run(ann, bo):
     test_largest_patterns(ann, bo)
+    test_largest_of_each_lane(ann)
     test_longest_notes(ann, bo)
