@@ -489,9 +489,17 @@ pub fn OwnDraft.objectors(self, edit tx: Tx) -> List<Text> {
   )
 }
 
-// A designer may dismiss a request, but never resolve one.
-pub fn OwnDraft.dismiss_request(self, edit tx: Tx, reviewer: Str) {
+// With `refuse`, the whole transaction fails with 404.
+pub type IfUninvited = refuse | do_nothing
+
+// The reviewer's approval goes with it. A designer may dismiss their request, but never resolve it.
+pub fn OwnDraft.withdraw_invitation(self, edit tx: Tx, reviewer: Str, if_uninvited: IfUninvited) {
   close_request(edit tx, @pattern, reviewer, :dismissed)
+  deletion: sql.Statement = "delete from {@invitations()} where reviewer = {reviewer}"
+  match if_uninvited {
+    :refuse => tx.must_change(deletion)
+    :do_nothing => tx.execute(deletion)
+  }
 }
 
 pub fn OwnDraft.give_to(self, edit tx: Tx, designer: Str) {

@@ -41,8 +41,7 @@ fn hand_over(designer: Designer, edit tx: Tx, new: Handover) {
 
   accounts.refuse_unknown(edit tx, new.designer)
 
-  // Nobody reviews their own pattern, so any invitation of theirs is withdrawn, with its approval.
-  draft.dismiss_request(edit tx, new.designer)
-  tx.execute("delete from {draft.invitations()} where reviewer = {new.designer}")
+  // Nobody reviews their own pattern.
+  draft.withdraw_invitation(edit tx, new.designer, if_uninvited: :do_nothing)
   draft.give_to(edit tx, new.designer)
 }

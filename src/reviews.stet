@@ -38,11 +38,8 @@ fn invite(designer: Designer, edit tx: Tx, new: NewInvitation) {
     """)
 }
 
-// Their approval goes with it.
 fn withdraw_invitation(designer: Designer, edit tx: Tx, reviewer: Name) {
-  draft = designer.draft()
-  draft.dismiss_request(edit tx, reviewer)
-  tx.must_change("delete from {draft.invitations()} where reviewer = {reviewer}")
+  designer.draft().withdraw_invitation(edit tx, reviewer, if_uninvited: :refuse)
 }
 
 // ## Approvals
