@@ -1,5 +1,6 @@
 // Who is calling, and which rows they may reach. A statement takes each table from one of these
 // functions, so a handler can't forget a check.
+part access/signing_in, access/tables, access/lists
 
 import error
 import json { Json }
@@ -15,240 +16,6 @@ import server/verbs
 import ./geometry { Sheet }
 import ./notes { Note }
 import ./visibility { Invitation, is_invited, may_see }
-
-// ## Signing in
-
-// An account's name never changes and is never reused. The admin's has no stored token.
-// `last_handover` is the number of their latest handover when the request began, or 0. A request
-// begins when it's signed in, however long ago it was sent.
-pub type Login { name: Text, token_hash: List<u8>?, last_handover: Int }
-
-// In order, since the library knows a rank by its number.
-pub type Rank = member | admin
-
-// The first migration adds this account.
-const admin_name: Str = "admin"
-
-data Account is Row { name: Text }
-
-// The admin's token is a setting. Every other is stored, as its hash.
-pub fn sign_in(request: http.SignInRequest, admin_token: keys.Key) -> auth.SignIn<Login> {
-  proof = auth.verify_key("ADMIN_TOKEN", request.bearer(), admin_token) catch e {
-    return auth.key_unavailable(e)
-  }
-
-  if proof is not none {
-    return auth.by_proof_lookup_with_id(proof, _ => look_up(none, :admin), name_of)
-  }
-
-  auth.by_hash_with_id(request.bearer(), hash => look_up(copy hash[..], :member), name_of)
-}
-
-data LoginRow is Row { name: Text, last_handover: Int }
-
-fn look_up(take token_hash: List<u8>?, rank: Rank) -> auth.LookupResult<Login> {
-  account = Accounts.rows().where(match rank {
-    :admin => "name = {admin_name}"
-    :member => "token_hash = {token_hash}"
-  })
-
-  found = db.one<LoginRow>("""
-    select name, (select coalesce(max(number), 0) from {Handovers.rows()}
-      where former_designer = account.name) as last_handover
-    from {account}
-    """)
-    else return :unknown
-  :found(Login { name: found.name, token_hash, last_handover: found.last_handover }, Int(rank))
-}
-
-fn name_of(login: Login) -> Text { login.name }
-
-// Someone whose token is still their account's. Sign-in can't say that, since the token may be
-// replaced while a body arrives or a draft is checked. Every way to a pattern starts from this.
-pub check Member { name: Text, token_hash: List<u8>?, may_write: Bool }
-
-pub Member is verbs.Caller<Login> {
-  checks = ["current token"]
-  fn admit(take by: SignedIn<Login>, _: (), edit tx: Tx) -> Member {
-    claim if succeeds { result.name == old by.id.name }
-
-    confirm(edit tx, by.id.name, by.id.token_hash)
-  }
-}
-
-fn confirm(edit tx: Tx, name: Str, token_hash: List<u8>?) -> Member {
-  claim if succeeds { result.name == name }
-
-  account = Accounts.rows().where("name = {name} and token_hash is not distinct from {token_hash}")
-  found = tx.one<Bool>("select current_setting('transaction_read_only') = 'off' from {account}")
-  may_write = found else fail token_replaced()
-
-  // An account's writes and the replacement of its token take turns. With a shared lock, a thief
-  // could hold the replacement off by overlapping their writes. A snapshot can't lock a row.
-  if may_write and tx.one<Account>("select name from {account} for no key update") is none {
-    fail token_replaced()
-  }
-
-  Member { name, token_hash, may_write }
-}
-
-fn token_replaced() -> error.Error { error.new(401, "that token has been replaced") }
-
-// ## Accounts
-
-pub type Accounts {}
-
-Accounts is tables.Shared {
-  name = "account"
-  fixed = ["name"]
-}
-
-pub fn has_account(edit tx: Tx, name: Str) -> Bool {
-  tx.one<Account>("select name from {Accounts.rows()} where name = {name}") is not none
-}
-
-// The admin's own is left out, since a stored token would outlast a change of ADMIN_TOKEN.
-pub fn accounts_for_admin(admin: Staff<Login>) -> sql.Writable<Accounts, sql.Everyone> {
-  Accounts.whole().for_staff(admin).where("name <> {admin_name}")
-}
-
-// ## Patterns
-
-pub type Patterns {}
-
-Patterns is tables.Shared {
-  name = "pattern"
-  fixed = ["id"]
-}
-
-pub Patterns is row_ids.Table {
-  Key = Int
-  fn column() -> row_ids.Column { Patterns.whole().ids_in("id") }
-}
-
-pub type Status = draft | published
-pub Status is Json
-pub Status is Row
-
-pub data Pattern is Json, Row {
-  id: Id<Patterns>,
-  designer: Text,
-  title: Text,
-  status: Status,
-  version: Int,
-  sheet: Sheet,
-}
-
-pub type Creases {}
-Creases is tables.Shared { name = "crease" }
-
-pub type Invitations {}
-Invitations is tables.Shared { name = "invitation" }
-
-pub type Approvals {}
-Approvals is tables.Shared { name = "approval" }
-
-type Handovers {}
-Handovers is tables.Shared { name = "handover" }
-
-// The caller's invitations to any of these patterns.
-fn find_invitations(edit tx: Tx, caller: Member, ids: [Int]) -> List<Invitation> {
-  tx.all<Invitation>("""
-    select pattern_id, reviewer from {Invitations.rows()}
-    where reviewer = {caller.name} and pattern_id = any({ids})
-    """)
-}
-
-pub data Credited is Row { pattern: Pattern, former_designers: List<Text> }
-
-// Adds everyone who has handed each pattern over, once each, in the order that they first did.
-fn with_former_designers(patterns: sql.Rows<Patterns>) -> sql.Rows<Credited> {
-  """
-    select pattern.*, array(
-      select former_designer from {Handovers.rows()}
-      where pattern_id = pattern.id group by former_designer order by min(number)
-    ) as former_designers
-    from {patterns}
-    """
-}
-
-// ## Change requests
-
-pub type ChangeRequests {}
-ChangeRequests is tables.Shared { name = "change_request" }
-
-pub type RequestState = open | replaced | resolved | dismissed
-pub RequestState is Json
-pub RequestState is Row
-
-fn requests_on(pattern: Pattern) -> sql.Rows<ChangeRequests> {
-  ChangeRequests.rows().where("pattern_id = {pattern.id}").read_only()
-}
-
-// Does nothing if the reviewer has none open.
-fn close_request(edit tx: Tx, pattern: Pattern, reviewer: Str, state: RequestState) {
-  tx.execute("""
-    update {ChangeRequests.rows()} set state = {state}
-    where pattern_id = {pattern.id} and reviewer = {reviewer} and state = 'open'
-    """)
-}
-
-// ## Lists
-
-// Those that the caller designed or is invited to.
-pub fn patterns_of(edit tx: Tx, caller: Member, wanted: PageRequest) -> Page<Pattern> {
-  claim if succeeds {
-    any find_invitations(_, _, _) returned invitations {
-      every pattern in result.items { may_see(caller.name, pattern, invitations) }
-    }
-  }
-
-  rows = Patterns.rows().where_any([
-    "designer = {caller.name}",
-    "id in (select pattern_id from {Invitations.rows()} where reviewer = {caller.name})",
-  ])
-  page = tx.page<Pattern>(rows, "id", wanted)
-  invitations = find_invitations(edit tx, caller, page.items.map(pattern => pattern.id.value))
-  visibility.check_list(caller.name, page.items, invitations)
-  page
-}
-
-pub fn published_patterns(wanted: PageRequest) -> Page<Pattern> {
-  claim if succeeds {
-    every pattern in result.items { pattern.status is :published }
-  }
-
-  page = db.page<Pattern>(Patterns.rows().where("status = 'published'"), "id", wanted)
-  if page.items.any(pattern => pattern.status is :draft) {
-    fail error.other("the list of published patterns had a draft")
-  }
-
-  page
-}
-
-// The drafts that the caller is invited to, and whose current version they have yet to answer.
-pub fn review_queue(edit tx: Tx, caller: Member, wanted: PageRequest) -> Page<Credited> {
-  claim if succeeds {
-    any find_invitations(_, _, _) returned invitations {
-      every item in result.items { may_see(caller.name, item.pattern, invitations) }
-    }
-  }
-
-  rows = Patterns.rows().where("""
-    status = 'draft'
-      and id in (select pattern_id from {Invitations.rows()} where reviewer = {caller.name})
-      and not exists (select 1 from {Approvals.rows()}
-        where pattern_id = pattern.id and reviewer = {caller.name})
-      and not exists (select 1 from {ChangeRequests.rows()}
-        where pattern_id = pattern.id and reviewer = {caller.name}
-          and state = 'open' and change_request.version = pattern.version)
-    """)
-  page = tx.page<Credited>(with_former_designers(rows.read_only()), "id", wanted)
-  drafts = page.items.map(item => item.pattern)
-  invitations = find_invitations(edit tx, caller, drafts.map(draft => draft.id.value))
-  visibility.check_list(caller.name, drafts, invitations)
-  page
-}
 
 // ## Viewers
 // A handler that takes one of these callers runs only if they have that part in the path's pattern.
@@ -344,14 +111,6 @@ pub fn Viewer.requests(self) -> sql.Rows<RequestRow> {
   }
 
   "select own_number as place, reviewer, version, state, notes from {all} where reviewer = {@name}"
-}
-
-fn creases_of(pattern: Pattern) -> sql.Writable<Creases, sql.Everyone> {
-  Creases.rows().restrict_to("pattern_id = {pattern.id}")
-}
-
-fn count_creases_of(edit tx: Tx, pattern: Pattern) -> Size {
-  row.required(tx.one<Size>("select count(*) from {creases_of(pattern).read_only()}"))
 }
 
 // ## Designers
@@ -508,48 +267,6 @@ pub fn OwnDraft.give_to(self, edit tx: Tx, designer: Str) {
     values ({@pattern.id}, {@pattern.designer})
     """)
   tx.must_change("update {Patterns.rows()} set designer = {designer} where id = {@pattern.id}")
-}
-
-pub data PendingReviews is Json, Row {
-  id: Int,
-  title: Text,
-  version: Int,
-  awaiting: List<Text>,
-  changes_requested: List<Text>,
-}
-
-data PendingRow is Row { designer: Text, draft: PendingReviews }
-
-// Each of the caller's own drafts, with the reviewers who have yet to approve it, and those who
-// have a request open. The database only holds approvals of current versions.
-pub fn pending_reviews(caller: Member, wanted: PageRequest) -> Page<PendingReviews> {
-  claim if succeeds {
-    any find_pending(_, _) returned page {
-      result.items == page.items.map(found => found.draft)
-        and every found in page.items { found.designer == caller.name }
-    }
-  }
-
-  page = find_pending(caller, wanted)
-  if page.items.any(found => found.designer != caller.name) {
-    fail error.other("the pending reviews had someone else's draft")
-  }
-
-  Page { items: page.items.map(found => found.draft), next: page.next }
-}
-
-fn find_pending(caller: Member, wanted: PageRequest) -> Page<PendingRow> {
-  rows: sql.Rows<PendingRow> = """
-    select designer, id, title, version, array(
-      select reviewer from {Invitations.rows()} left join {Approvals.rows()} using (pattern_id, reviewer)
-      where pattern_id = pattern.id and approval.version is null order by reviewer
-    ) as awaiting, array(
-      select reviewer from {ChangeRequests.rows()}
-      where pattern_id = pattern.id and state = 'open' order by reviewer
-    ) as changes_requested
-    from {Patterns.rows()} where designer = {caller.name} and status = 'draft'
-    """
-  db.page<PendingRow>(rows, "id", wanted)
 }
 
 // ## Reviewers
