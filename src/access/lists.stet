@@ -14,8 +14,7 @@ pub fn patterns_of(edit tx: Tx, caller: Member, wanted: PageRequest) -> Page<Pat
     "id in (select pattern_id from {Invitations.rows()} where reviewer = {caller.name})",
   ])
   page = tx.page<Pattern>(rows, "id", wanted)
-  invitations = find_invitations(edit tx, caller, page.items.map(pattern => pattern.id.value))
-  visibility.check_list(caller.name, page.items, invitations)
+  check_all_visible(edit tx, caller, page.items)
   page
 }
 
@@ -50,9 +49,7 @@ pub fn review_queue(edit tx: Tx, caller: Member, wanted: PageRequest) -> Page<Cr
           and state = 'open' and change_request.version = pattern.version)
     """)
   page = tx.page<Credited>(with_former_designers(rows.read_only()), "id", wanted)
-  drafts = page.items.map(item => item.pattern)
-  invitations = find_invitations(edit tx, caller, drafts.map(draft => draft.id.value))
-  visibility.check_list(caller.name, drafts, invitations)
+  check_all_visible(edit tx, caller, page.items.map(item => item.pattern))
   page
 }
 
@@ -96,4 +93,15 @@ fn find_pending(caller: Member, wanted: PageRequest) -> Page<PendingRow> {
     from {Patterns.rows()} where designer = {caller.name} and status = 'draft'
     """
   db.page<PendingRow>(rows, "id", wanted)
+}
+
+fn check_all_visible(edit tx: Tx, caller: Member, patterns: [Pattern]) {
+  claim if succeeds {
+    any find_invitations(_, _, _) returned invitations {
+      every pattern in patterns { may_see(caller.name, pattern, invitations) }
+    }
+  }
+
+  invitations = find_invitations(edit tx, caller, patterns.map(pattern => pattern.id.value))
+  visibility.check_list(caller.name, patterns, invitations)
 }
