@@ -4,7 +4,7 @@ import json { Json }
 import server/db { Page, Tx }
 import server/http
 import server/verbs { Verbs }
-import ./access { Designer, Login, Member, PendingReviews, Review, Reviewer, Viewer }
+import ./access { Designer, Login, Member, PendingRow, ReviewRow, Reviewer, Viewer }
 import ./accounts { Name }
 import ./patterns { Paging }
 
@@ -19,8 +19,13 @@ pub fn add_routes(edit router: http.Router<Login>) {
 
 // ## Invitations
 
+pub data Review is Json { reviewer: Text, has_approved: Bool }
+
 fn list_invitations(viewer: Viewer, edit tx: Tx, paging: Paging) -> Page<Review> {
-  tx.page<Review>(viewer.reviews(), "reviewer", paging.page())
+  page = tx.page<ReviewRow>(viewer.reviews(), "reviewer", paging.page())
+  items =
+    page.items.map(item => Review { reviewer: item.reviewer, has_approved: item.has_approved })
+  Page { items, next: page.next }
 }
 
 data NewInvitation is Json { reviewer: Name }
@@ -62,8 +67,26 @@ fn approve(reviewer: Reviewer, edit tx: Tx, new: NewApproval) {
 
 // ## Whose turn it is
 
+pub data PendingReviews is Json {
+  id: Int,
+  title: Text,
+  version: Int,
+  awaiting: List<Text>,
+  changes_requested: List<Text>,
+}
+
 fn list_pending_reviews(caller: Member, paging: Paging) -> Page<PendingReviews> {
-  access.pending_reviews(caller, paging.page())
+  claim if succeeds {
+    any access.pending_reviews(_, _) returned page { result.items == page.items.map(pending_of) }
+  }
+
+  page = access.pending_reviews(caller, paging.page())
+  Page { items: page.items.map(pending_of), next: page.next }
+}
+
+fn pending_of(found: PendingRow) -> PendingReviews {
+  PendingRow { id, title, version, awaiting, changes_requested, .. } = found
+  PendingReviews { id, title, version, awaiting, changes_requested }
 }
 
 data QueuedDraft is Json {

@@ -53,7 +53,8 @@ pub fn review_queue(edit tx: Tx, caller: Member, wanted: PageRequest) -> Page<Cr
   page
 }
 
-pub data PendingReviews is Json, Row {
+pub data PendingRow is Row {
+  designer: Text,
   id: Int,
   title: Text,
   version: Int,
@@ -61,15 +62,12 @@ pub data PendingReviews is Json, Row {
   changes_requested: List<Text>,
 }
 
-data PendingRow is Row { designer: Text, draft: PendingReviews }
-
 // Each of the caller's own drafts, with the reviewers who have yet to approve it, and those who
 // have a request open. The database only holds approvals of current versions.
-pub fn pending_reviews(caller: Member, wanted: PageRequest) -> Page<PendingReviews> {
+pub fn pending_reviews(caller: Member, wanted: PageRequest) -> Page<PendingRow> {
   claim if succeeds {
     any find_pending(_, _) returned page {
-      result.items == page.items.map(found => found.draft)
-        and every found in page.items { found.designer == caller.name }
+      result.items == page.items and every found in page.items { found.designer == caller.name }
     }
   }
 
@@ -78,7 +76,7 @@ pub fn pending_reviews(caller: Member, wanted: PageRequest) -> Page<PendingRevie
     fail error.other("the pending reviews had someone else's draft")
   }
 
-  Page { items: page.items.map(found => found.draft), next: page.next }
+  page
 }
 
 fn find_pending(caller: Member, wanted: PageRequest) -> Page<PendingRow> {

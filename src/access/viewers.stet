@@ -61,11 +61,11 @@ pub fn Viewer.former_designers(self, edit tx: Tx) -> List<Text> {
   row.required(tx.one<Credited>("select * from {credited}")).former_designers
 }
 
-pub data Review is Json, Row { reviewer: Text, has_approved: Bool }
+pub data ReviewRow is Row { reviewer: Text, has_approved: Bool }
 
 // The designer sees who is invited. Anyone else sees only their own invitation.
-pub fn Viewer.reviews(self) -> sql.Rows<Review> {
-  all: sql.Rows<Review> = """
+pub fn Viewer.reviews(self) -> sql.Rows<ReviewRow> {
+  all: sql.Rows<ReviewRow> = """
     select reviewer, approval.version is not null as has_approved
     from {Invitations.rows()} left join {Approvals.rows()} using (pattern_id, reviewer)
     where pattern_id = {@pattern.id}

@@ -5,11 +5,11 @@ import tasks
 import server/db { Db }
 import server/scenarios { Reply, TestClient, as_user }
 import server/test_db
-import ../access
 import ../change_requests { ChangeRequest }
 import ../drawings { line }
 import ../geometry { Crease }
 import ../main { admin_token, with_server }
+import ../reviews { PendingReviews, Review }
 
 // ## Designs and notes
 
@@ -108,12 +108,12 @@ pub fn titles(page: Reply) -> List<Text> {
 
 // Each invited reviewer, and whether they've approved.
 pub fn reviews(client: TestClient, path: Str) -> List<(Text, Bool)> {
-  items = json.decode<List<access.Review>>(client.get("{path}/invitations").json_at("items"))
+  items = json.decode<List<Review>>(client.get("{path}/invitations").json_at("items"))
   items.map(review => (review.reviewer, review.has_approved))
 }
 
-pub fn pending(designer: TestClient) -> List<access.PendingReviews> {
-  json.decode<List<access.PendingReviews>>(designer.get("/pending-reviews").json_at("items"))
+pub fn pending(designer: TestClient) -> List<PendingReviews> {
+  json.decode<List<PendingReviews>>(designer.get("/pending-reviews").json_at("items"))
 }
 
 // The title of each draft, and whom it's waiting for.
