@@ -38,7 +38,10 @@ fn examine_in_turn(
 ) -> Findings {
   turns.run(member, creases, max_creases => {
     stored = load()
-    if stored.creases.size <= max_creases { examine(request, stored) } else { none }
+
+    // An edit during the wait may have added creases.
+    if stored.creases.size > max_creases { return :move_to_next_lane }
+    :done(examine(request, stored))
   })
 }
 
@@ -94,7 +97,7 @@ fn check_folding(designer: Designer, take _key: http.CallKey, request: http.Requ
   claim if succeeds { result.checked.pattern == designer.pattern }
   claim if fails {
     designer.pattern.status is :published
-      or slots.run_when_free<Findings?> returned none
+      or slots.run_when_free<turns.Turn<Findings>> returned none
       or db.snapshot failed _
       or http.Request.compute failed _
   }

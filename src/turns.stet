@@ -15,20 +15,29 @@ const checks_per_lane = 8
 
 const max_wait = 20s
 
+// An edit during the wait can give a pattern more creases than its lane takes.
+pub type Turn<R> = done(R) | move_to_next_lane
+
 // Runs `check` when the member's turn comes, in the lane for a pattern with that many creases.
-// `check` is given the most creases that its lane takes. It returns none if an edit has since
-// added too many, and then waits again in the next lane.
-pub fn run<R: Owned>(member: Str, creases: Size, check: fn(Size) -> R? fails error.Error) -> R {
+// `check` is given the most creases that its lane takes.
+pub fn run<R: Owned>(
+  member: Str,
+  creases: Size,
+  check: fn(Size) -> Turn<R> fails error.Error,
+) -> R {
   deadline = Clock.monotonic() + max_wait
   for lane in Lane.all {
     if creases > lane.max_creases { continue }
 
     // A member has one check in a lane's shared queue at a time, so that they can't fill it.
-    found = in_slot("{lane.name} checks for {member}", 1, deadline, () => {
+    turn = in_slot("{lane.name} checks for {member}", 1, deadline, () => {
       in_slot("{lane.name} checks", checks_per_lane, deadline, () => check(lane.max_creases))
     })
 
-    return found else continue
+    match take turn {
+      :done(found) => return found
+      :move_to_next_lane => continue
+    }
   }
 
   panic("the last lane takes any pattern")

@@ -8,10 +8,10 @@ type Ended = checked(max_creases: Size) | busy
 fn check(member: Str, counted: Size, lasts: Duration, loaded: Size = 0) -> (Ended, Duration) {
   sent = Clock.monotonic()
   run(member, counted, max_creases => {
-    if loaded > max_creases { return none }
+    if loaded > max_creases { return :move_to_next_lane }
     waited = Clock.monotonic() - sent
     _ = tasks.sleep(lasts)
-    (Ended.checked(max_creases), waited)
+    :done((Ended.checked(max_creases), waited))
   }) catch error.Error { status: 429, code: "busy", .. } {
     (:busy, Clock.monotonic() - sent)
   }
