@@ -29,15 +29,16 @@ type Findings { checked: StoredPattern, faults: List<Fault> }
       and folding.is_true_report(@checked.pattern.sheet, @checked.creases, @faults)
   }
 
-// `creases` is how many the pattern has now, and `load` runs once the member's turn has come.
+// `count` says how many creases the pattern has now, which chooses its lane. `load` only runs once
+// the member's turn has come, so a check that's waiting holds no creases and no transaction.
 fn examine_in_turn(
   request: http.Request,
   member: Str,
-  creases: Size,
-  load: fn() -> StoredPattern fails error.Error,
+  count: fn(edit Tx) -> Size fails error.Error,
+  load: fn(edit Tx) -> StoredPattern fails error.Error,
 ) -> Findings {
-  turns.run(member, creases, max_creases => {
-    stored = load()
+  turns.run(member, db.snapshot(count), max_creases => {
+    stored = db.snapshot(load)
 
     // An edit during the wait may have added creases.
     if stored.creases.size > max_creases { return :move_to_next_lane }
@@ -71,10 +72,12 @@ fn show_faults(viewer: Viewer, request: http.Request) -> FaultReport {
     }
   }
 
-  creases = db.snapshot(tx => viewer.count_creases(edit tx))
-  findings = examine_in_turn(request, viewer.name, creases, () => {
-    db.snapshot(tx => crease_rows.load_current(edit tx, viewer))
-  })
+  findings = examine_in_turn(
+    request,
+    viewer.name,
+    count: tx => viewer.count_creases(edit tx),
+    load: tx => crease_rows.load_current(edit tx, viewer),
+  )
 
   // As with publishing, a caller who lost their access during the check gets no answer.
   _ = db.snapshot(tx => viewer.admit_again(edit tx))
@@ -103,10 +106,12 @@ fn check_folding(designer: Designer, take _key: http.CallKey, request: http.Requ
   }
 
   draft = designer.draft()
-  creases = db.snapshot(tx => draft.count_creases(edit tx))
-  examine_in_turn(request, draft.pattern.designer, creases, () => {
-    db.snapshot(tx => crease_rows.load_draft(edit tx, draft))
-  })
+  examine_in_turn(
+    request,
+    draft.pattern.designer,
+    count: tx => draft.count_creases(edit tx),
+    load: tx => crease_rows.load_draft(edit tx, draft),
+  )
 }
 
 // Faults are reported even without an approval, so a designer can mend them before asking for one.
