@@ -12,8 +12,10 @@ import server/http
 import ./access { Login, Rank }
 import ./accounts
 import ./change_requests
+import ./checks
 import ./crease_rows
 import ./database
+import ./faults
 import ./folding
 import ./handovers
 import ./patterns
@@ -33,7 +35,7 @@ claim never uses access.OwnDraft.creases except [
 ]
 
 // A check that didn't wait for its turn could crowd out other people's.
-claim never uses folding.faults except [publishing.examine_in_turn]
+claim never uses folding.faults except [checks.examine_in_turn]
 
 // Only `ask_for_changes` is proved to save a request's notes as they were written.
 claim never uses access.ReviewedDraft.open_request except [change_requests.ask_for_changes]
@@ -47,6 +49,7 @@ fn add_routes(edit router: http.Router<Login>) {
   reviews.add_routes(edit router)
   change_requests.add_routes(edit router)
   publishing.add_routes(edit router)
+  faults.add_routes(edit router)
   handovers.add_routes(edit router)
   router.health("/healthz", () => true)
 }

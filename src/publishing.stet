@@ -1,97 +1,23 @@
-// The routes that run the folding checks, to publish a draft or just to show its faults.
+// The route by which a designer publishes a draft.
 import error
-import json { Json }
+import json
 import server/db { Tx }
 import server/http
 import server/row_ids
 import server/slots
 import server/verbs { Verbs }
-import ./access { Designer, Login, OwnDraft, Pattern, Viewer }
-import ./crease_rows { StoredPattern }
+import ./access { Designer, Login, OwnDraft, Pattern }
+import ./checks { Findings }
+import ./crease_rows
 import ./fault_views { FaultView, describe, describes }
-import ./folding { Fault }
+import ./folding
 import ./geometry { is_drawing }
 import ./turns
 
 pub fn add_routes(edit router: http.Router<Login>) {
-  // Without a time limit of their own, only a few requests at once may compute for long, and the
-  // rest get 500. This one is far more than a check needs, even when every lane is full.
-  router.with(http.Options { time_limit: 5m }, group => {
+  router.with(checks.route_options, group => {
     group.change_after("POST /patterns/:id/publish", check_folding, publish)
-    group.read("GET /patterns/:id/faults", show_faults)
   })
-}
-
-// What the folding checks found in one version of a pattern.
-type Findings { checked: StoredPattern, faults: List<Fault> }
-  claim if is_drawing(@checked.creases) {
-    @faults.is_empty() == folding.is_sound(@checked.pattern.sheet, @checked.creases)
-      and folding.is_true_report(@checked.pattern.sheet, @checked.creases, @faults)
-  }
-
-// `count` says how many creases the pattern has now, which chooses its lane. `load` only runs once
-// the member's turn has come, so a check that's waiting holds no creases and no transaction.
-fn examine_in_turn(
-  request: http.Request,
-  member: Str,
-  count: fn(edit Tx) -> Size fails error.Error,
-  load: fn(edit Tx) -> StoredPattern fails error.Error,
-) -> Findings {
-  turns.run(member, db.snapshot(count), max_creases => {
-    stored = db.snapshot(load)
-
-    // An edit during the wait may have added creases.
-    if stored.creases.size > max_creases { return :move_to_next_lane }
-    :done(examine(request, stored))
-  })
-}
-
-// A dense pattern takes seconds to check, so this runs outside any transaction, and lets other
-// requests take turns with it.
-fn examine(request: http.Request, take checked: StoredPattern) -> Findings {
-  claim if succeeds { result.checked == old checked }
-  claim if fails { http.Request.compute failed _ }
-  claim succeeds or fails error.Error { status: 429, .. }
-
-  faults = request.compute(() => folding.faults(checked.pattern.sheet, checked.creases)) catch _ {
-    fail turns.busy()
-  }
-
-  Findings { checked, faults }
-}
-
-// ## Showing the faults
-
-data FaultReport is Json { version: Int, faults: List<FaultView> }
-
-fn show_faults(viewer: Viewer, request: http.Request) -> FaultReport {
-  claim if succeeds {
-    any report_of(findings) returned report {
-      identical(result, report)
-        and any crease_rows.load_current(_, _) returned stored { findings.checked == stored }
-    }
-  }
-
-  findings = examine_in_turn(
-    request,
-    viewer.name,
-    count: tx => viewer.count_creases(edit tx),
-    load: tx => crease_rows.load_current(edit tx, viewer),
-  )
-
-  // As with publishing, a caller who lost their access during the check gets no answer.
-  _ = db.snapshot(tx => viewer.admit_again(edit tx))
-  report_of(findings)
-}
-
-fn report_of(findings: Findings) -> FaultReport {
-  claim result.version == findings.checked.pattern.version
-  claim result.faults.size == findings.faults.size
-  claim if is_drawing(findings.checked.creases) {
-    every i in 0..result.faults.size { describes(result.faults[i], findings.faults[i]) }
-  }
-
-  FaultReport { version: findings.checked.pattern.version, faults: findings.faults.map(describe) }
 }
 
 // ## Publishing
@@ -106,7 +32,7 @@ fn check_folding(designer: Designer, take _key: http.CallKey, request: http.Requ
   }
 
   draft = designer.draft()
-  examine_in_turn(
+  checks.examine_in_turn(
     request,
     draft.pattern.designer,
     count: tx => draft.count_creases(edit tx),
