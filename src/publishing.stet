@@ -23,6 +23,12 @@ pub fn add_routes(edit router: http.Router<Login>) {
 // ## Publishing
 
 fn check_folding(designer: Designer, take _key: http.CallKey, request: http.Request) -> Findings {
+  claim if succeeds {
+    any crease_rows.load_draft(_, loaded) returned stored {
+      loaded.pattern == designer.pattern and result.checked == stored
+    }
+  }
+
   claim if succeeds { result.checked.pattern == designer.pattern }
   claim if fails {
     designer.pattern.status is :published
