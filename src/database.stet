@@ -173,7 +173,8 @@ pub Migrations is db.Schema {
     db_rules.on_update("invitations_are_only_replaced", "invitation", "false"),
     db_rules.on_update("approvals_are_only_replaced", "approval", "false"),
 
-    // Nor can a pattern change hands, or have another take its id and start its versions again.
+    // No pattern can take another's id and start its versions again. The first of these steps also
+    // fixed its designer, until `pattern_keeps_id` replaced it below to allow handovers.
     db_rules.on_update(
       "pattern_keeps_id_and_designer",
       "pattern",
