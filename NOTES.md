@@ -39,7 +39,6 @@ None.
 - There's no limit on what one member stores, and accounts can't be deleted.
 
 ### Designs
-- Everyone who is signed in sees a published pattern.
 - A title has 1 to 200 characters, and a note's text 1 to 1,000, counted in Unicode code points.
   Neither may be blank or have a NUL. Both are kept untrimmed, with any other control or invisible
   characters.

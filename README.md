@@ -1,32 +1,90 @@
 # Crease Pattern Review Registry
 
-An HTTP service on Postgres where origami designers share crease patterns with invited reviewers,
-and publish them once they're approved, have no open request for changes, and pass two folding checks.
+This is an HTTP service where origami designers share their crease patterns with reviewers, and then
+publish them. It keeps its data in Postgres.
 
-## Running it
-`stet build` writes tmp/main. It needs Postgres 14 or later, and creates its own tables.
+A *crease pattern* is the map of the folds on a sheet of paper. Each crease is a straight line, and
+is either a *mountain*, which folds into a ridge, or a *valley*, which folds into a trough. A point
+where creases end or meet is a *vertex*.
 
-    export ADMIN_TOKEN=$(openssl rand -hex 16)
-    DATABASE_URL=postgres://localhost/creases tmp/main &
+Any member can add a pattern, and is then its *designer*. It starts as a *draft*, which only the
+designer and the *reviewers* whom they invite can see. A reviewer either approves it or asks for
+changes, and each edit makes a new version and clears the approvals. The designer can publish it once
+its current version has an approval, no request for changes is open, and every vertex inside the
+sheet's edge passes two folding checks:
 
+- **Maekawa's condition** says that the numbers of mountains and valleys at the vertex differ by
+  exactly two.
+- **Kawasaki's condition** says that if you go round the vertex and add up every other angle between
+  neighboring creases, you get 180 degrees.
+
+Paper can't fold flat at a vertex that fails either check. But **passing both doesn't show that the
+whole sheet folds flat.** They look at one vertex at a time, and don't ask whether the paper would
+have to pass through itself.
+
+Every member can see a published pattern, and nobody can change it.
+
+## Trying it
+You need Stet, Postgres 14 or later, openssl, and curl 7.82 or later. Run these commands in bash, in
+the project's folder, with `DATABASE_URL` unset. They build the server, start it on a new temporary
+database, and wait until it answers. The first build takes a few minutes. Here and below, a comment
+shows what was printed.
+
+```sh
+stet build
+export ADMIN_TOKEN=$(openssl rand -hex 16)
+DATA=$(mktemp -d) kit/bin/with-database tmp/main 2> tmp/server.log &
+curl -sf -o /dev/null --retry 60 --retry-delay 1 --retry-all-errors 127.0.0.1:8080/healthz
+# ready 8080
+```
+
+The admin adds accounts for Ann and Bo, and is given a token for each. `call` sends a request with a
+token, and prints the reply's body and then its status.
+
+```sh
+call() { curl -s -w ' %{http_code}\n' "127.0.0.1:8080$3" -X "$2" -H "Authorization: Bearer $1" ${4:+--json "$4"}; }
+ANN=$(call "$ADMIN_TOKEN" POST /accounts '{"name": "ann"}' | cut -d'"' -f4)
+BO=$(call "$ADMIN_TOKEN" POST /accounts '{"name": "bo"}' | cut -d'"' -f4)
+```
+
+Ann adds a waterbomb base, whose three creases cross in the middle of the sheet, and invites Bo. She
+can't publish it until he has approved it.
+
+```sh
+call "$ANN" POST /patterns '{"title": "Waterbomb", "sheet": {"width": 100, "height": 100}, "creases": [
+  {"from": {"x": 0, "y": 0}, "to": {"x": 100, "y": 100}, "fold": "valley"},
+  {"from": {"x": 100, "y": 0}, "to": {"x": 0, "y": 100}, "fold": "valley"},
+  {"from": {"x": 0, "y": 50}, "to": {"x": 100, "y": 50}, "fold": "mountain"}]}'
+# {"id":1,"designer":"ann","title":"Waterbomb","status":"draft","version":1,"sheet":{"width":100,"height":100}} 201
+
+call "$ANN" GET /patterns/1/faults
+# {"version":1,"faults":[]} 200
+
+call "$ANN" POST /patterns/1/invitations '{"reviewer": "bo"}'
+# 204
+
+call "$ANN" GET /pending-reviews
+# {"items":[{"id":1,"title":"Waterbomb","version":1,"awaiting":["bo"],"changes_requested":[]}]} 200
+
+call "$ANN" POST /patterns/1/publish
+# {"error":"no reviewer has approved the current version","code":"not_approved"} 409
+
+call "$BO" POST /patterns/1/approvals '{"version": 1}'
+# 204
+
+call "$ANN" POST /patterns/1/publish
+# {"id":1,"designer":"ann","title":"Waterbomb","status":"published","version":1,"sheet":{"width":100,"height":100}} 200
+```
+
+When you're done, `kill $!` stops the server and its database.
+
+To keep your data, create an empty Postgres database, and run `tmp/main` with its address in
+`DATABASE_URL` and a secret of at least 16 bytes in `ADMIN_TOKEN`. The server creates its own tables.
 It listens on 127.0.0.1:8080, unless you set `HOST` and `PORT`. `HOSTS` lists any domain names that
-it answers to. This publishes a waterbomb base:
-
-    call() { curl -s "127.0.0.1:8080$3" -X "$2" -H "Authorization: Bearer $1" ${4:+--json "$4"}; }
-    ANN=$(call "$ADMIN_TOKEN" POST /accounts '{"name": "ann"}' | cut -d'"' -f4)
-    BO=$(call "$ADMIN_TOKEN" POST /accounts '{"name": "bo"}' | cut -d'"' -f4)
-
-    call "$ANN" POST /patterns '{"title": "Waterbomb", "sheet": {"width": 100, "height": 100}, "creases": [
-      {"from": {"x": 0, "y": 0}, "to": {"x": 100, "y": 100}, "fold": "valley"},
-      {"from": {"x": 100, "y": 0}, "to": {"x": 0, "y": 100}, "fold": "valley"},
-      {"from": {"x": 0, "y": 50}, "to": {"x": 100, "y": 50}, "fold": "mountain"}]}'
-    call "$ANN" POST /patterns/1/invitations '{"reviewer": "bo"}'
-    call "$ANN" GET /pending-reviews
-    call "$BO" POST /patterns/1/approvals '{"version": 1}'
-    call "$ANN" POST /patterns/1/publish
+it answers to.
 
 ## Routes
-Each takes a bearer token, apart from `GET /healthz`.
+Each route takes a bearer token, apart from `GET /healthz`, so "Anyone" means any member.
 
 | Route | Who | What it does |
 |-|-|-|
@@ -120,71 +178,65 @@ changes nothing, so try again. Like any request, one can get 503 if the server r
   point, since one that only passes close by doesn't meet it.
 
 ## What's proved, and what's tested
-The proofs cover what the server does with the database's answers, and can't see what a SQL statement
-does. So it's only tested that signing in finds the right caller, that the pattern which is fetched
-is the one asked for, and that designs, notes and handovers are saved as they were sent.
+A rule that's proved holds for every input. One that's tested has held for the cases that were tried.
 
-**Proved: the folding checks**
-- A design within the size limits is refused for its creases exactly when one leaves the sheet, has
-  no length or overlaps another. Neither route that saves a design lets such a flaw through, and the
-  proofs about vertices cover only designs that have none.
-- The checks report nothing exactly when every vertex inside the sheet's edge meets both conditions,
-  whichever angle one starts from. No vertex is missed, nor any crease that leaves one. "Vertex" and
-  "inside" have their own definitions, at the end of src/vertices.stet, which don't call the code.
-- A refusal names only vertices that fail, each once, and all of them if there are no more than 100.
-  Each has its position (to 14 digits), a check that it fails, and its own counts or `degrees`.
-- The geometry's arithmetic can't overflow.
+- **The folding checks are proved** to find a fault exactly when a vertex inside the sheet's edge
+  fails a condition. That they measure each crease's angle correctly is only tested.
+- **The server's main decisions are proved, given what the database tells it.** It publishes only a
+  draft that passed the checks, has an approval and has no open request. It gives a draft that's asked
+  for by its id only to its designer and its invited reviewers, and refuses an edit that names an old
+  version.
+- **The SQL is only tested,** since a proof can't see what a statement does. So is signing in, and so
+  is what happens when requests race or the server is crowded.
+- **The database enforces the main rules itself** on every write, such as that an approval is of the
+  current version, and that a published pattern never changes.
 
-These take a crease's angle to be what `atan2` gives, rounded to a millionth of a degree. That this
-is the true angle is only tested, and so is writing a refusal as JSON.
+The rest of this section gives the details, and where each of them stops.
 
-**Proved: publishing and approving**
-- A draft is published only if it passed the checks, it still has the version that was checked, and
-  the database has reported an approval and no open request. That the checked creases are that
-  version's rests on the database's rules below.
-- A draft that meets all of those is published, unless the server is busy, the database fails, or its
-  designer handed it over or had their token replaced meanwhile. That a check finishes within the
-  server's limits is only tested.
-- If the database reports open requests, the refusal has every name that it gave.
-- Approving and asking for changes succeed only for the current version of a draft.
-- `GET /patterns/:id/faults` gives the version that it loaded, and what the same checks find in the
-  creases that it loaded.
+### What's proved
+**The folding checks** report nothing exactly when every vertex inside the sheet's edge meets both
+conditions, whichever angle one starts from. They miss no vertex, nor any crease that leaves one.
+"Vertex" and "inside" have their own definitions, at the end of src/vertices.stet, which don't call
+the code. A refusal names only vertices that fail, each once, and all of them if there are no more
+than 100. It gives each one's position (to 14 digits), a check that it fails, and its own counts or
+`degrees`. The geometry's arithmetic can't overflow. These proofs take a crease's angle to be what
+`atan2` gives, rounded to a millionth of a degree. That this is the true angle is only tested, and so
+is writing a refusal as JSON.
 
-**Proved: editing**
-- An edit that names any version but the one that the database gave is refused with 409, before it
-  takes any step that changes the draft or its approvals. That only one of two at once is saved
-  rests on the database's transactions, and is only tested.
+**A design** within the size limits is refused for its creases exactly when one leaves the sheet, has
+no length or overlaps another. The proofs about vertices cover only designs with no such flaw, and
+neither route that saves a design lets one through. An edit that names any version but the one that
+the database gave is refused with 409, before it takes any step that changes the draft or its approvals.
 
-**Proved: notes**
-- The notes to be saved have the reviewer's words and positions, in order. Each `line` is the crease
-  that was loaded for that position, and a position is refused exactly when it has no crease.
-  Reading them back is only tested.
+**A draft is published** only if it passed the checks, it still has the version that was checked, and
+the database has reported an approval and no open request. That the checked creases are that
+version's rests on the database's rules below. A draft that meets all of those is published, unless
+the server is busy, the database fails, or its designer handed it over or had their token replaced
+meanwhile. If the database reports open requests, the refusal has every name that it gave.
+`GET /patterns/:id/faults` gives the version that it loaded, and what the same checks find in the
+creases that it loaded.
 
-**Proved: handing over**
-- Only a draft is handed over, only by its designer, and only to the name that they sent, which
-  can't be their own.
-- A handover isn't an edit. What's proved is that it takes none of the steps by which an edit
-  replaces a design and clears its approvals. The database's rules keep the design as it was. That
-  the other reviewers keep their invitations, approvals and requests is only tested.
-- A handover stops the writes that its designer had begun. What's proved is that each write locks
-  the pattern, and is refused if the database then reports that they've handed it over since that
-  request signed in. A request that was sent before the handover, but signs in after the draft is
-  handed back, counts as a new one.
+**A reviewer** can approve, or ask for changes to, only the current version of a draft. The notes to
+be saved have their words and positions, in order. Each `line` is the crease that was loaded for that
+position, and a position is refused exactly when it has no crease.
 
-**Proved: who sees a draft**
-- A caller gets a pattern by its id only if it's published, its row names them as its designer, or
-  the database has returned an invitation that names both. They're taken for its designer or its
-  reviewer only on those same grounds.
-- The function that decides this turns away nobody else, and refuses a hidden draft exactly as it
-  does a missing one. That says nothing of timing. Ids count up, so a member can tell how many
-  patterns there are.
+**A handover** is only of a draft, only by its designer, and only to the name that they sent, which
+can't be their own. It takes none of the steps by which an edit replaces a design and clears its
+approvals. Each of a designer's writes locks the pattern, and is refused if the database then reports
+that they've handed it over since that request signed in. A request that was sent before the
+handover, but signs in after the draft is handed back, counts as a new one.
 
-**Checked on every call**
-- `GET /patterns`, `GET /published`, `GET /pending-reviews` and `GET /review-queue` check each row of
-  their page, and fail rather than show a draft that the caller may not see. It's proved that they
-  do check.
+**A caller gets a pattern** by its id only if it's published, its row names them as its designer, or
+the database has returned an invitation that names both. They're taken for its designer or its
+reviewer only on those same grounds. The function that decides this turns away nobody else, and
+refuses a hidden draft exactly as it does a missing one. That says nothing of timing, and ids count
+up, so a member can tell how many patterns there are.
 
-**Enforced by the database, on every insert, update and delete**
+### What's checked as it runs
+The four lists of patterns check each row of their page on every call, and fail rather than show a
+draft that the caller may not see. It's proved that they do check.
+
+The database enforces these rules on every insert, update and delete:
 - An approval is of the current version, and by an invited reviewer who isn't the designer.
 - A pattern's title, sheet and creases change only with a new version, which starts with no
   approvals. Its id never changes, and it's never deleted.
@@ -196,22 +248,27 @@ is the true angle is only tested, and so is writing a refusal as JSON.
 - A published pattern has an approval and no open request. Nothing about it changes, including its
   invitations, approvals and requests.
 
-**Only tested**
-- That each statement reads and writes the rows that it should: a pattern's own creases, invitations,
-  approvals and change requests, all that a list should have, and whose turn it is. Random calls by
-  three people on three patterns are compared with a plain model.
-- That only the designer and its reviewer learn of a change request. Other people's replies, with
-  their cursors, are compared in pairs of runs that differ only in one. That says nothing of timing.
-- Signing in, and that a reviewer isn't shown other people's invitations.
-- That no other reply depends on a hidden draft. Every route but the admin's is searched for leaks,
-  and outsiders' replies are compared in pairs of runs that differ only in a draft.
-- That a replaced token stops working on every route, even during a request or a flood of them.
-- Races between edits, invitations, approvals, change requests, checks, handovers and publishing,
-  and retries after a lost reply.
-- That a former designer sees no more of the draft, and that `former_designers` names the right people.
-- That each check in a crowd gets the answer that it gets alone, or `busy` after 20 seconds. Random
-  crowds are sent to the built server, and slow/crowds.py has those of up to 400 members.
-- That a small pattern doesn't wait for large ones, and that one member's long checks don't keep
-  another's waiting, even on the same pattern.
-- The largest patterns and notes, on the built server. A pattern with 1.5 million vertices takes
-  about a second to check.
+### What's only tested
+- **Each statement reads and writes the rows that it should.** The pattern that's fetched is the one
+  asked for, and designs, notes and handovers are saved and read back as they were sent. Each list has
+  all that it should, and `former_designers` names the right people. A handover leaves the other
+  reviewers their invitations, approvals and requests. Random calls by three people on three patterns
+  are compared with a plain model.
+- **Signing in finds the right caller,** and a replaced token stops working on every route, even
+  during a request or a flood of them.
+- **No other reply gives a draft away,** even to a former designer. Only the designer and its reviewer
+  learn of a change request, and a reviewer isn't shown other people's invitations. Every route but the
+  admin's is searched for leaks, and other people's replies and cursors are compared in pairs of runs
+  that differ only in a draft or a request. That says nothing of timing.
+- **The rules hold when requests race,** and when one is retried after a lost reply. The races are
+  between edits, invitations, approvals, change requests, checks, handovers and publishing. That only
+  one of two edits of a version is saved rests on the database's transactions.
+- **Each check in a crowd gets the answer that it gets alone,** or `busy` after 20 seconds. A small
+  pattern doesn't wait for large ones, and one member's long checks don't keep another's waiting, even
+  on the same pattern. Random crowds are sent to the built server, and slow/crowds.py has those of up
+  to 400 members.
+- **The largest patterns and notes fit within the built server's limits.** A pattern with 1.5 million
+  vertices takes about a second to check.
+
+To check all of this, run `stet prove --thorough` and then `stet test --thorough --scripts`. AGENTS.md
+says where the code and the tests are, and NOTES.md lists the rules.
