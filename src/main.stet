@@ -1,5 +1,5 @@
 // A registry where origami designers share crease patterns with reviewers, and publish them. Any
-// number of copies can share the database. database.stet has the tables, and access.stet says who
+// number of copies can share the database. database.stet has the tables, and access/ says who
 // may do what. NOTES.md lists the rules that must always hold.
 
 import cores
